@@ -1,0 +1,62 @@
+// Hosts describe their places, and set the rules that apply unless a date has its own.
+import error
+import format
+import json { Json }
+import sql { Row }
+import server/db { Tx }
+import server/http { Created, SignedIn }
+import server/row
+import server/row_ids { Id }
+import server/verbs { Verbs }
+import ./access { Listings }
+import ./rules/geo { Latitude, Longitude }
+import ./rules/units {
+  Amenities, CleaningDays, FeeCents, GuestCount, NightCount, NightlyCents, Weekday, Weekdays,
+}
+
+pub fn add_routes(edit router: http.Router<Text>) { router.change("POST /listings", add_listing) }
+
+const max_listings_per_host = 1000
+
+type Name = Text where 1 <= it.char_count() <= 100
+
+// All that a host may set.
+data Details is Json, Row {
+  name: Name,
+  latitude: Latitude,
+  longitude: Longitude,
+  max_guests: GuestCount,
+  amenities: Amenities = [],
+  nightly_cents: NightlyCents,
+  cleaning_fee_cents: FeeCents = 0,
+  min_nights: NightCount = 1,
+  arrival_days: Weekdays = copy Weekday.all,
+  cleaning_days: CleaningDays = 0,
+  is_listed: Bool = true,
+}
+
+data ListingView is Json { id: Id<Listings>, details: format.Flat<Details> }
+
+fn add_listing(host: SignedIn<Text>, edit tx: Tx, new: Details) -> Created<ListingView> {
+  listings = access.own_listings(host)
+  if row.required(tx.one<Int>("select count(*) from {listings}")) >= max_listings_per_host {
+    fail error.conflict(
+      "A host may have {max_listings_per_host} listings.",
+      code: "too_many_listings",
+    )
+  }
+
+  position = geo.position(new.latitude, new.longitude)
+  id = row.required(tx.execute_one<Id<Listings>>("""
+    insert into {listings} (
+      host_id, name, latitude, longitude, x, y, z, max_guests, amenities, nightly_cents,
+      cleaning_fee_cents, min_nights, arrival_days, cleaning_days, is_listed)
+    values (
+      {access.account_id(host)}, {new.name}, {new.latitude}, {new.longitude},
+      {position.x}, {position.y}, {position.z}, {new.max_guests}, {new.amenities}::text[],
+      {new.nightly_cents}, {new.cleaning_fee_cents}, {new.min_nights}, {new.arrival_days}::text[],
+      {new.cleaning_days}, {new.is_listed})
+    returning id
+    """))
+  Created(ListingView { id, details: format.Flat(new) })
+}

@@ -1,0 +1,45 @@
+// Where places are, and how far apart.
+import sql { Row }
+
+pub type Latitude = F64 where -90.0 <= it <= 90.0
+pub type Longitude = F64 where -180.0 <= it <= 180.0
+
+const earth_radius_meters = 6_371_000
+
+type Coordinate = Int where -earth_radius_meters <= it <= earth_radius_meters
+
+// Meters from the Earth's center. Distances between these are whole-number arithmetic, which the
+// database repeats exactly, and the poles and the date line need no special case.
+pub data Position is Row { x: Coordinate, y: Coordinate, z: Coordinate }
+
+pub fn position(latitude: Latitude, longitude: Longitude) -> Position {
+  (north, east) = (latitude.to_radians(), longitude.to_radians())
+  Position {
+    x: coordinate(north.cos() * east.cos()),
+    y: coordinate(north.cos() * east.sin()),
+    z: coordinate(north.sin()),
+  }
+}
+
+fn coordinate(share_of_radius: F64) -> Coordinate {
+  meters = (share_of_radius * F64(earth_radius_meters)).round()
+  meters.to_int(-earth_radius_meters, earth_radius_meters) else panic("a sine is from -1 to 1")
+}
+
+// The distance is a straight line, which over 100 km is a meter shorter than the way over ground.
+pub fn Position.meters_to(self, other: Position) -> Int { @squared_meters_to(other).isqrt() }
+
+fn Position.squared_meters_to(self, other: Position) -> Int {
+  (x, y, z) = (@x - other.x, @y - other.y, @z - other.z)
+  x * x + y * y + z * z
+}
+
+test "a hundredth of a degree is 1,112 m, even across the date line or a pole" {
+  expect 1110 <= position(43.0, 5.0).meters_to(position(43.01, 5.0)) <= 1114
+  expect 1110 <= position(0.0, 179.995).meters_to(position(0.0, -179.995)) <= 1114
+  expect 1110 <= position(89.995, 0.0).meters_to(position(89.995, 180.0)) <= 1114
+}
+
+test "meridians are half as far apart at 60 degrees" {
+  expect 554 <= position(-60.0, 5.0).meters_to(position(-60.0, 5.01)) <= 558
+}
