@@ -71,3 +71,8 @@ pub fn account_id(caller: SignedIn<Text>) -> Int {
 pub fn own_listings(host: SignedIn<Text>) -> sql.Writable<Listings, sql.Everyone> {
   Listings.rows().restrict_to("host_id = {account_id(host)}")
 }
+
+// An unlisted listing is seen only by its host.
+pub fn visible_listings(caller: SignedIn<Text>) -> sql.Rows<Listings> {
+  Listings.rows().where("is_listed or host_id = {account_id(caller)}").read_only()
+}

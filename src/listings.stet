@@ -3,18 +3,24 @@ import error
 import format
 import json { Json }
 import sql { Row }
-import server/db { Tx }
+import server/db { Page, Tx }
 import server/http { Created, SignedIn }
+import server/owned
 import server/row
 import server/row_ids { Id }
 import server/verbs { Verbs }
 import ./access { Listings }
-import ./rules/geo { Latitude, Longitude }
+import ./rules/geo { Latitude, Longitude, Position }
 import ./rules/units {
   Amenities, CleaningDays, FeeCents, GuestCount, NightCount, NightlyCents, Weekday, Weekdays,
 }
 
-pub fn add_routes(edit router: http.Router<Text>) { router.change("POST /listings", add_listing) }
+pub fn add_routes(edit router: http.Router<Text>) {
+  router.change("POST /listings", add_listing)
+  router.read("GET /listings", list_own_listings)
+  router.query("GET /listings/:id", show_listing)
+  router.change("PATCH /listings/:id", change_listing)
+}
 
 const max_listings_per_host = 1000
 
@@ -36,6 +42,10 @@ data Details is Json, Row {
 }
 
 data ListingView is Json { id: Id<Listings>, details: format.Flat<Details> }
+
+data ListingRow is Row { id: Id<Listings>, details: Details, position: Position }
+
+fn ListingRow.view(self) -> ListingView { ListingView { id: @id, details: format.Flat(@details) } }
 
 fn add_listing(host: SignedIn<Text>, edit tx: Tx, new: Details) -> Created<ListingView> {
   listings = access.own_listings(host)
@@ -59,4 +69,28 @@ fn add_listing(host: SignedIn<Text>, edit tx: Tx, new: Details) -> Created<Listi
     returning id
     """))
   Created(ListingView { id, details: format.Flat(new) })
+}
+
+fn list_own_listings(host: SignedIn<Text>, paging: owned.Wanted<100>) -> Page<ListingView> {
+  page = db.page<ListingRow>(access.own_listings(host), "id", paging.page())
+  Page { items: page.items.map(listing => listing.view()), next: page.next }
+}
+
+fn show_listing(caller: SignedIn<Text>, edit tx: Tx, id: Id<Listings>) -> ListingView {
+  error.found(tx.find<ListingRow>(access.visible_listings(caller), id)).view()
+}
+
+// Stays that are already booked keep their dates and prices.
+fn change_listing(
+  host: SignedIn<Text>,
+  edit tx: Tx,
+  id: Id<Listings>,
+  patch: http.Patch<Details>,
+) -> ListingView {
+  listings = access.own_listings(host)
+  before = error.found(tx.find<ListingRow>(listings, id))
+  details = patch.applied_to(before.details)
+  after = ListingRow { id, position: geo.position(details.latitude, details.longitude), details }
+  tx.save(listings, before, after)
+  after.view()
 }

@@ -84,3 +84,27 @@ test "a listing with a value out of range is refused" {
     }
   })
 }
+
+test "only its host changes a listing, and what a change leaves out is kept" {
+  with_server(() => {
+    (ann, bo) = (add_member("ann"), add_member("bo"))
+    id = add_listing(ann, "Attic", `"min_nights": 3`)
+    expect bo.patch("/listings/{id}", `{"nightly_cents": 1}`).status() == 404
+    expect ann.patch("/listings/{id}", `{"min_nights": 0}`).status() == 400
+    expect ann.patch("/listings/{id}", `{"arrival_days": ["friday"]}`).status() == 200
+
+    seen = bo.get("/listings/{id}")
+    expect seen.json_at("arrival_days") == `["friday"]`
+    expect seen.int_at("min_nights") == 3 and seen.int_at("nightly_cents") == 10_000
+    expect ann.get("/listings").int_at("items.size") == 1
+    expect bo.get("/listings").int_at("items.size") == 0
+  })
+}
+
+test "an unlisted listing is seen only by its host" {
+  with_server(() => {
+    (ann, bo) = (add_member("ann"), add_member("bo"))
+    id = add_listing(ann, "Attic", `"is_listed": false`)
+    expect ann.get("/listings/{id}").status() == 200 and bo.get("/listings/{id}").status() == 404
+  })
+}
