@@ -76,3 +76,15 @@ pub fn own_listings(host: SignedIn<Text>) -> sql.Writable<Listings, sql.Everyone
 pub fn visible_listings(caller: SignedIn<Text>) -> sql.Rows<Listings> {
   Listings.rows().where("is_listed or host_id = {account_id(caller)}").read_only()
 }
+
+// The nights that have their own price or rules.
+pub type SpecialNights {}
+SpecialNights is tables.Shared { name = "special_night" }
+
+pub fn own_special_nights(host: SignedIn<Text>) -> sql.Writable<SpecialNights, sql.Everyone> {
+  SpecialNights.rows().restrict_to("listing_id in (select listing.id from {own_listings(host)})")
+}
+
+pub fn special_nights_of(listing_ids: [Int]) -> sql.Rows<SpecialNights> {
+  SpecialNights.rows().where("listing_id = any({listing_ids})").read_only()
+}

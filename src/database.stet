@@ -47,5 +47,18 @@ pub Migrations is db.Schema {
         create index listing_by_position on listing (x, y, z)
         """,
     ),
+    db.step(
+      "create_special_night",
+      """
+        create table special_night (
+          listing_id bigint not null references listing,
+          night date not null,
+          nightly_cents bigint,
+          min_nights int,
+          takes_arrivals boolean,
+          is_closed boolean not null,
+          primary key (listing_id, night))
+        """,
+    ),
   ]
 }

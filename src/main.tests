@@ -108,3 +108,67 @@ test "an unlisted listing is seen only by its host" {
     expect ann.get("/listings/{id}").status() == 200 and bo.get("/listings/{id}").status() == 404
   })
 }
+
+// ## Calendars
+// The clock starts on Monday, 2027-03-01. July 3 is a Saturday.
+
+fn july(day_of_month: Int) -> Text { "2027-07-{day_of_month.zero_pad(2)}" }
+
+fn set_nights(host: TestClient, id: Int, first: Int, last: Int, terms: Str) -> Reply {
+  host.patch(
+    "/listings/{id}/calendar",
+    "\{\"first_night\": \"{july(first)}\", \"last_night\": \"{july(last)}\", {terms}}",
+  )
+}
+
+// One field of each night from July 1 to July 5.
+fn early_july(client: TestClient, id: Int, field: Str) -> Text {
+  reply = client.get("/listings/{id}/calendar?first_night={july(1)}&last_night={july(5)}")
+  List.filled_by(reply.int_at("nights.size"), at => reply.json_at("nights.{at}.{field}")).join(" ")
+}
+
+test "a night's own terms replace the usual ones, until they're set to null" {
+  with_server(() => {
+    (ann, bo) = (add_member("ann"), add_member("bo"))
+    id = add_listing(ann, "Attic", `"arrival_days": ["thursday"]`)
+    high_season = `"nightly_cents": 15000, "min_nights": 7, "arrival_days": ["saturday"]`
+    expect set_nights(ann, id, 2, 4, high_season).status() == 204
+    expect early_july(bo, id, "nightly_cents") == "10000 15000 15000 15000 10000"
+    expect early_july(bo, id, "takes_arrivals") == "true false true false false"
+
+    expect set_nights(ann, id, 3, 5, `"nightly_cents": null, "arrival_days": null`).status() == 204
+    expect early_july(bo, id, "nightly_cents") == "10000 15000 10000 10000 10000"
+    expect early_july(bo, id, "takes_arrivals") == "true false false false false"
+    expect early_july(bo, id, "min_nights") == "1 7 7 7 1"
+  })
+}
+
+test "a new price doesn't reopen a closed night, and nor can another member" {
+  with_server(() => {
+    (ann, bo) = (add_member("ann"), add_member("bo"))
+    id = add_listing(ann, "Attic")
+    expect set_nights(ann, id, 2, 3, `"is_closed": true`).status() == 204
+    expect set_nights(ann, id, 1, 5, `"nightly_cents": 500`).status() == 204
+    expect set_nights(bo, id, 1, 5, `"is_closed": false`).status() == 404
+    expect early_july(bo, id, "is_closed") == "false true true false false"
+    expect set_nights(ann, id, 3, 3, `"is_closed": false`).status() == 204
+    expect early_july(bo, id, "is_closed") == "false true false false false"
+  })
+}
+
+test "a calendar runs from today for three years" {
+  with_server(() => {
+    ann = add_member("ann")
+    path = "/listings/{add_listing(ann, "Attic")}/calendar"
+    expect ann.get("{path}?first_night=2027-03-01&last_night=2030-02-27").int_at("nights.size")
+      == 1095
+    for (first, last, code) in [
+      ("2027-02-28", "2027-03-02", "not_on_sale"),
+      ("2027-03-01", "2030-02-28", "not_on_sale"),
+      ("9999-12-31", "9999-12-31", "not_on_sale"),
+      ("2027-03-03", "2027-03-02", "bad_dates"),
+    ] {
+      expect ann.get("{path}?first_night={first}&last_night={last}").text_at("code") == code
+    }
+  })
+}

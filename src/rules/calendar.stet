@@ -1,6 +1,7 @@
 // One listing's calendar: which stays its host allows, and what their nights cost.
+import sql { Row }
 import time { Date }
-import ./units { CleaningDays, NightCount, NightlyCents, Weekday }
+import ./units { CleaningDays, NightCount, NightlyCents, Weekday, Weekdays }
 
 // Days since 1970. A night goes by the day on which it begins.
 pub type Day = time.DayNumber
@@ -12,6 +13,18 @@ pub fn Span.nights(self) -> Int { @end - @start }
 
 pub fn Span.has(self, night: Int) -> Bool { @start <= night < @end }
 
+pub fn Span.start_date(self) -> Date { Date.from_day_number(@start) }
+
+pub fn Span.end_date(self) -> Date { Date.from_day_number(@end) }
+
+pub const nights_on_sale = 1095
+
+// Returns these nights, unless one is in the past or more than three years away.
+pub fn on_sale(start: Int, end: Int, today: Day) -> Span? {
+  if not (today <= start < end <= today + nights_on_sale) { return none }
+  Span { start, end }
+}
+
 pub fn weekday(day: Day) -> Weekday { Weekday.all[Date.from_day_number(day).weekday() - 1] }
 
 // A host's terms for one night. `min_nights` applies to the stays that begin with it.
@@ -20,6 +33,37 @@ pub data Night {
   min_nights: NightCount,
   takes_arrivals: Bool,
   is_closed: Bool,
+}
+
+// What applies to a listing's nights, unless one has terms of its own.
+pub data UsualTerms is Row {
+  nightly_cents: NightlyCents,
+  min_nights: NightCount,
+  arrival_days: Weekdays,
+}
+
+pub fn UsualTerms.nights(self, span: Span) -> List<Night> {
+  List.filled_by(span.nights(), at => Night {
+    cents: @nightly_cents,
+    min_nights: @min_nights,
+    takes_arrivals: @arrival_days.has(weekday(span.start + at)),
+    is_closed: false,
+  })
+}
+
+// One night's own terms. A none leaves the usual value.
+pub data SpecialTerms is Row {
+  nightly_cents: NightlyCents? = none,
+  min_nights: NightCount? = none,
+  takes_arrivals: Bool? = none,
+  is_closed: Bool = false,
+}
+
+pub fn Night.apply(edit self, special: SpecialTerms) {
+  @cents = special.nightly_cents else @cents
+  @min_nights = special.min_nights else @min_nights
+  @takes_arrivals = special.takes_arrivals else @takes_arrivals
+  @is_closed = special.is_closed
 }
 
 // A stretch of the calendar, from `first_day` on. `booked` has every stay that's in that stretch or
