@@ -1,3 +1,5 @@
+import ./samples { span }
+
 const open_night = Night { cents: 100, min_nights: 1, takes_arrivals: true, is_closed: false }
 
 // Days 0 to 20, with a guest from day 8 to day 12.
@@ -9,8 +11,6 @@ fn sample(cleaning_days: CleaningDays = 0) -> Calendar {
     booked: [span(8, 12)],
   }
 }
-
-fn span(start: Day, end: Day) -> Span { Span { start, end } }
 
 expect weekday(0) == :thursday and weekday(3) == :sunday and weekday(4) == :monday
 

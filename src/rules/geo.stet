@@ -29,6 +29,10 @@ fn coordinate(share_of_radius: F64) -> Coordinate {
 // The distance is a straight line, which over 100 km is a meter shorter than the way over ground.
 pub fn Position.meters_to(self, other: Position) -> Int { @squared_meters_to(other).isqrt() }
 
+pub fn Position.is_within(self, other: Position, meters: Int) -> Bool {
+  @squared_meters_to(other) <= meters * meters
+}
+
 fn Position.squared_meters_to(self, other: Position) -> Int {
   (x, y, z) = (@x - other.x, @y - other.y, @z - other.z)
   x * x + y * y + z * z
