@@ -4,6 +4,7 @@
 import json { Json }
 import keys
 import sql { Row }
+import time { Date }
 import server/auth
 import server/http { SignedIn, Staff }
 import server/row_ids
@@ -72,6 +73,8 @@ pub fn own_listings(host: SignedIn<Text>) -> sql.Writable<Listings, sql.Everyone
   Listings.rows().restrict_to("host_id = {account_id(host)}")
 }
 
+pub fn listed() -> sql.Rows<Listings> { Listings.rows().where("is_listed").read_only() }
+
 // An unlisted listing is seen only by its host.
 pub fn visible_listings(caller: SignedIn<Text>) -> sql.Rows<Listings> {
   Listings.rows().where("is_listed or host_id = {account_id(caller)}").read_only()
@@ -87,4 +90,35 @@ pub fn own_special_nights(host: SignedIn<Text>) -> sql.Writable<SpecialNights, s
 
 pub fn special_nights_of(listing_ids: [Int]) -> sql.Rows<SpecialNights> {
   SpecialNights.rows().where("listing_id = any({listing_ids})").read_only()
+}
+
+pub type Bookings {}
+
+Bookings is tables.OfMember {
+  name = "booking"
+  member_column = "traveler_id"
+}
+
+pub Bookings is row_ids.Table {
+  Key = Int
+  fn column() -> row_ids.Column { Bookings.whole().ids_in("id") }
+}
+
+pub fn own_bookings(traveler: SignedIn<Text>) -> sql.Writable<Bookings> {
+  Bookings.writable(traveler.owner())
+}
+
+// A stay is the part of a booking that's at one listing.
+pub type Stays {}
+Stays is tables.Shared { name = "stay" }
+
+pub fn own_stays(traveler: SignedIn<Text>) -> sql.Writable<Stays, sql.Everyone> {
+  Stays.rows().restrict_to("booking_id in (select booking.id from {own_bookings(traveler)})")
+}
+
+// Anyone may learn when a listing is taken, but not by whom or at what price.
+pub data TakenDates is Row { listing_id: Int, check_in: Date, check_out: Date }
+
+pub fn taken_dates(listing_ids: [Int]) -> sql.Rows<TakenDates> {
+  "select listing_id, check_in, check_out from {Stays.rows()} where listing_id = any({listing_ids})"
 }

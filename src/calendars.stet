@@ -25,23 +25,25 @@ data NightView {
   min_nights: Int,
   takes_arrivals: Bool,
   is_closed: Bool,
+  is_booked: Bool,
 }
 
 data CalendarView is Json { nights: List<NightView> }
 
 fn show_calendar(caller: SignedIn<Text>, edit tx: Tx, id: Int, range: NightRange) -> CalendarView {
   window = dates.nights_through(range.first_night, range.last_night)
-  calendars = inventory.load(edit tx, access.visible_listings(caller).where("id = {id}"), window)
-  found = calendars.get(id) else fail error.not_found()
+  places = inventory.load(edit tx, access.visible_listings(caller).where("id = {id}"), window)
+  place = places.first() else fail error.not_found()
 
   var nights = List<NightView>()
-  for at, night in found.nights {
+  for at, night in place.calendar.nights {
     nights.push(NightView {
       date: Date.from_day_number(window.start + at),
       nightly_cents: night.cents,
       min_nights: night.min_nights,
       takes_arrivals: night.takes_arrivals,
       is_closed: night.is_closed,
+      is_booked: place.calendar.booked.any(stay => stay.has(window.start + at)),
     })
   }
 

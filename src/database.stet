@@ -60,5 +60,31 @@ pub Migrations is db.Schema {
           primary key (listing_id, night))
         """,
     ),
+    // The exclusion compares listings as ranges of one id, which needs no extension.
+    db.step(
+      "create_booking",
+      """
+        create table booking (
+          id bigserial primary key,
+          traveler_id bigint not null references account,
+          guests int not null,
+          check_in date not null,
+          check_out date not null,
+          total_cents bigint not null);
+        create index booking_by_traveler on booking (traveler_id, id);
+        create table stay (
+          booking_id bigint not null references booking on delete cascade,
+          listing_id bigint not null references listing,
+          check_in date not null,
+          check_out date not null check (check_in < check_out),
+          nights_cents bigint not null,
+          cleaning_fee_cents bigint not null,
+          primary key (booking_id, listing_id),
+          constraint one_party_a_night exclude using gist (
+            int8range(listing_id, listing_id, '[]') with &&,
+            daterange(check_in, check_out) with &&));
+        create index stay_by_listing on stay (listing_id, check_out)
+        """,
+    ),
   ]
 }

@@ -2,6 +2,7 @@
 import error
 import time { Date }
 import ./rules/calendar { Day, Span }
+import ./rules/units { max_stay_nights }
 
 // Listings have no time zone, so this is the date in UTC.
 pub fn today() -> Day { time.date(Clock.now()).day_number() }
@@ -10,6 +11,21 @@ pub fn today() -> Day { time.date(Clock.now()).day_number() }
 pub fn nights_through(first: Date, last: Date) -> Span {
   error.check(first <= last, "The last night is before the first.", code: "bad_dates")
   on_sale(first.day_number(), last.day_number() + 1)
+}
+
+pub fn stay(check_in: Date, check_out: Date) -> Span {
+  error.check(check_in < check_out, "Check-out has to be after check-in.", code: "bad_dates")
+  span = on_sale(check_in.day_number(), check_out.day_number())
+  check_length(span)
+  span
+}
+
+pub fn check_length(trip: Span) {
+  error.check(
+    trip.nights() <= max_stay_nights,
+    "A trip may have {max_stay_nights} nights.",
+    code: "too_long",
+  )
 }
 
 fn on_sale(start: Int, end: Int) -> Span {

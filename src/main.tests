@@ -172,3 +172,87 @@ test "a calendar runs from today for three years" {
     }
   })
 }
+
+// ## Bookings
+
+data WantedStay is json.Json { listing_id: Int, check_in: Text, check_out: Text }
+
+fn stay(listing_id: Int, check_in: Int, check_out: Int) -> WantedStay {
+  WantedStay { listing_id, check_in: july(check_in), check_out: july(check_out) }
+}
+
+fn book(
+  client: TestClient,
+  stays: [WantedStay],
+  total_cents: Int,
+  guests: Int = 2,
+  amenity: Str = "wifi",
+) -> Reply {
+  body = json.object().put("guests", guests).put("amenities", [amenity]).put("stays", stays)
+  client.post("/bookings", body.put("total_cents", total_cents).finish())
+}
+
+test "a booking takes its nights, at the total that was agreed and no other" {
+  with_server(() => {
+    (ann, bo) = (add_member("ann"), add_member("bo"))
+    id = add_listing(ann, "Attic")
+    _ = set_nights(ann, id, 3, 4, `"nightly_cents": 15000`)
+    for total in [23_000, 99_000] {
+      expect book(bo, [stay(id, 2, 4)], total).text_at("code") == "price_changed"
+    }
+
+    expect book(bo, [stay(id, 2, 4)], 28_000).int_at("stays.0.nights_cents") == 25_000
+    expect early_july(bo, id, "is_booked") == "false true true false false"
+    expect book(ann, [stay(id, 1, 3)], 23_000).text_at("code") == "booked"
+  })
+}
+
+test "a booking that breaks a rule is told which" {
+  with_server(() => {
+    (ann, bo) = (add_member("ann"), add_member("bo"))
+    id = add_listing(ann, "Attic", `"min_nights": 2, "cleaning_days": 2`)
+    _ = set_nights(ann, id, 20, 20, `"is_closed": true`)
+    _ = set_nights(ann, id, 25, 25, `"arrival_days": []`)
+    expect book(bo, [stay(id, 10, 12)], 23_000).status() == 201
+    for (check_in, check_out, code) in [
+      (7, 9, "cleaning"),
+      (13, 15, "cleaning"),
+      (19, 21, "closed"),
+      (25, 27, "no_arrival"),
+      (1, 2, "too_short"),
+      (2, 2, "bad_dates"),
+    ] {
+      expect book(bo, [stay(id, check_in, check_out)], 23_000).text_at("code") == code
+    }
+
+    expect book(bo, [stay(id, 14, 16)], 23_000, guests: 3).text_at("code") == "unsuitable"
+    expect book(bo, [stay(id, 14, 16)], 23_000, amenity: "pool").text_at("code") == "unsuitable"
+    expect book(bo, [stay(id, 14, 16)], 23_000).status() == 201
+
+    _ = ann.patch("/listings/{id}", `{"is_listed": false}`)
+    expect book(bo, [stay(id, 6, 8)], 23_000).status() == 404
+  })
+}
+
+test "a split stay is booked whole, or not at all" {
+  with_server(() => {
+    (ann, bo) = (add_member("ann"), add_member("bo"))
+    (attic, barn) = (add_listing(ann, "Attic"), add_listing(ann, "Barn", `"min_nights": 2`))
+    far = add_listing(ann, "Far", latitude: 43.3)
+    for (second, code) in [
+      (stay(barn, 3, 4), "too_short"),
+      (stay(barn, 4, 6), "not_consecutive"),
+      (stay(attic, 3, 5), "same_listing"),
+      (stay(far, 3, 5), "too_far"),
+      (WantedStay { ..stay(barn, 3, 5), check_out: "2027-09-30" }, "too_long"),
+    ] {
+      expect book(bo, [stay(attic, 1, 3), second], 46_000).text_at("code") == code
+    }
+
+    expect early_july(bo, attic, "is_booked") == "false false false false false"
+    booked = book(bo, [stay(barn, 1, 3), stay(attic, 3, 5)], 46_000)
+    expect booked.int_at("stays.0.listing_id") == barn and booked.text_at("check_out") == july(5)
+    expect early_july(bo, barn, "is_booked") == "true true false false false"
+    expect early_july(bo, attic, "is_booked") == "false false true true false"
+  })
+}
