@@ -1,5 +1,6 @@
 // The tables, and the rules that the database keeps by itself.
 import server/db
+import server/db_rules
 import server/idempotency_sql
 
 pub type Migrations {}
@@ -84,6 +85,31 @@ pub Migrations is db.Schema {
             int8range(listing_id, listing_id, '[]') with &&,
             daterange(check_in, check_out) with &&));
         create index stay_by_listing on stay (listing_id, check_out)
+        """,
+    ),
+    // One or two stays with these ends and this many nights can have no gap and no overlap.
+    db_rules.always(
+      "booking_is_whole",
+      "booking",
+      """
+        (select count(*) <= 2
+            and min(stay.check_in) = booking.check_in
+            and max(stay.check_out) = booking.check_out
+            and sum(stay.check_out - stay.check_in) = booking.check_out - booking.check_in
+            and sum(stay.nights_cents + stay.cleaning_fee_cents) = booking.total_cents
+          from stay where stay.booking_id = booking.id)
+        """,
+    ),
+    // This is only about new stays, since a host may ask for more cleaning days at any time.
+    db_rules.on_insert(
+      "stay_leaves_cleaning_days",
+      "stay",
+      """
+        not exists (
+          select 1 from stay other join listing on listing.id = new.listing_id
+          where other.listing_id = new.listing_id and other.booking_id <> new.booking_id
+            and other.check_out > new.check_in - listing.cleaning_days
+            and other.check_in < new.check_out + listing.cleaning_days)
         """,
     ),
   ]

@@ -256,3 +256,77 @@ test "a split stay is booked whole, or not at all" {
     expect early_july(bo, attic, "is_booked") == "false false true true false"
   })
 }
+
+// ## Races and faults
+
+fn count_bookings_and_stays() -> (Int, Int) {
+  (test_db.rows("select id from booking").size, test_db.rows("select booking_id from stay").size)
+}
+
+test "when two split stays want the same half, the loser holds nothing" {
+  with_server(() => {
+    members = [add_member("ann"), add_member("bo")]
+    ids = ["Attic", "Barn", "Cabin"].map(name => add_listing(members[0], name))
+    replies =
+      tasks.map_index(2, i => book(members[i], [stay(ids[i], 1, 3), stay(ids[2], 3, 5)], 46_000))
+    expect replies.map(reply => reply.status()).sorted() == [201, 409]
+    for i, reply in replies {
+      expect early_july(members[0], ids[i], "is_booked").contains("true") == (reply.status() == 201)
+    }
+  })
+}
+
+test "two bookings at once can't squeeze out a cleaning day" {
+  with_server(() => {
+    members = [add_member("ann"), add_member("bo")]
+    id = add_listing(members[0], "Attic", `"cleaning_days": 1`)
+    replies = tasks.map_index(2, i => book(members[i], [stay(id, 1 + 2 * i, 3 + 2 * i)], 23_000))
+    expect replies.map(reply => reply.status()).sorted() == [201, 409]
+  })
+}
+
+test "whatever fails, a split stay has both halves or neither, and a retry books it once" {
+  set_time_limit(5m)
+  with_server(() => {
+    ann = add_member("ann")
+    stays = [stay(add_listing(ann, "Attic"), 1, 3), stay(add_listing(ann, "Barn"), 3, 5)]
+    retrying = ann.with_header("idempotency-key", "k")
+    first_try = simulate(() => book(retrying, stays, 46_000))
+    saved = count_bookings_and_stays()
+    expect saved == (1, 2) or (saved == (0, 0) and first_try.end is not :status(201))
+
+    expect book(retrying, stays, 46_000).status() == 201
+    expect count_bookings_and_stays() == (1, 2)
+  })
+}
+
+// Writes a booking of one night as another program would, past the server's own checks.
+fn database_accepts(day_of_month: Int, booked_nights: Int = 1, total_cents: Int = 130) -> Bool {
+  with db.Pool = db.new_pool(), db.Db = test_db.of_scene() {
+    db.transaction(tx => tx.execute("""
+      with added as (
+        insert into booking (traveler_id, guests, check_in, check_out, total_cents)
+        select 1, 1, day, day + {booked_nights}::int, {total_cents}
+        from (select date '2027-06-30' + {day_of_month}::int as day) first_night
+        returning id, check_in)
+      insert into stay select id, 1, check_in, check_in + 1, 100, 30 from added
+      """)) catch _ {
+      return false
+    }
+  }
+
+  true
+}
+
+test "the database itself refuses a shared night, a lost cleaning day, half a trip or a wrong total" {
+  with_server(() => {
+    ann = add_member("ann")
+    id = add_listing(ann, "Attic")
+    expect database_accepts(10) and not database_accepts(10)
+
+    _ = ann.patch("/listings/{id}", `{"cleaning_days": 1}`)
+    expect not database_accepts(9) and not database_accepts(11)
+    expect not database_accepts(12, booked_nights: 2) and not database_accepts(12, total_cents: 100)
+    expect database_accepts(8) and database_accepts(12)
+  })
+}
