@@ -116,6 +116,10 @@ pub fn own_stays(traveler: SignedIn<Text>) -> sql.Writable<Stays, sql.Everyone> 
   Stays.rows().restrict_to("booking_id in (select booking.id from {own_bookings(traveler)})")
 }
 
+pub fn stays_hosted_by(host: SignedIn<Text>) -> sql.Rows<Stays> {
+  Stays.rows().where("listing_id in (select listing.id from {own_listings(host)})").read_only()
+}
+
 // Anyone may learn when a listing is taken, but not by whom or at what price.
 pub data TakenDates is Row { listing_id: Int, check_in: Date, check_out: Date }
 

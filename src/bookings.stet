@@ -1,11 +1,12 @@
-// Travelers book a trip, at one listing or split between two.
+// Travelers book a trip, at one listing or split between two, and hosts see what's booked.
 import error
 import format
 import json { Json }
 import sql { Row }
 import time { Date }
-import server/db { Tx }
+import server/db { Page, Tx }
 import server/http { Created, SignedIn }
+import server/owned
 import server/row
 import server/row_ids { Id }
 import server/verbs { Verbs }
@@ -16,7 +17,13 @@ import ./rules/calendar { Refusal }
 import ./rules/quotes { Leg, Party, Quote, SplitRefusal }
 import ./rules/units { Amenities, GuestCount }
 
-pub fn add_routes(edit router: http.Router<Text>) { router.change("POST /bookings", book) }
+pub fn add_routes(edit router: http.Router<Text>) {
+  router.change("POST /bookings", book)
+  router.query("GET /bookings", list_bookings)
+  router.query("GET /bookings/:id", show_booking)
+  router.change("DELETE /bookings/:id", cancel)
+  router.query("GET /listings/:id/stays", list_hosted_stays)
+}
 
 const max_upcoming_bookings = 100
 
@@ -48,6 +55,8 @@ data Stay is Json, Row {
 }
 
 data BookingView is Json { booking: format.Flat<Booking>, stays: List<Stay> }
+
+// ## Booking
 
 // This is one transaction, so a failure at any point leaves both halves free.
 fn book(traveler: SignedIn<Text>, edit tx: Tx, new: NewBooking) -> Created<BookingView> {
@@ -141,4 +150,65 @@ fn save(edit tx: Tx, traveler: SignedIn<Text>, guests: Int, quote: Quote) -> Boo
   }
 
   BookingView { booking: format.Flat(booking), stays: stays.sorted_by(stay => stay.check_in) }
+}
+
+// ## Looking and canceling
+
+type Paging = owned.Wanted<100>
+
+fn list_bookings(traveler: SignedIn<Text>, edit tx: Tx, paging: Paging) -> Page<BookingView> {
+  page = tx.page<Booking>(access.own_bookings(traveler), "id", paging.page())
+  Page { items: with_stays(edit tx, traveler, page.items), next: page.next }
+}
+
+fn show_booking(traveler: SignedIn<Text>, edit tx: Tx, id: Id<Bookings>) -> BookingView {
+  booking = error.found(tx.find<Booking>(access.own_bookings(traveler), id))
+  with_stays(edit tx, traveler, [booking])[0]
+}
+
+data StayRow is Row { booking_id: Id<Bookings>, stay: Stay }
+
+fn with_stays(edit tx: Tx, traveler: SignedIn<Text>, bookings: [Booking]) -> List<BookingView> {
+  rows = tx.all<StayRow>("""
+    select * from {access.own_stays(traveler)}
+    where booking_id = any({bookings.map(booking => booking.id)}) order by check_in
+    """)
+  bookings.map(booking => BookingView {
+    booking: format.Flat(booking),
+    stays: rows.filter(found => found.booking_id == booking.id).map(found => found.stay),
+  })
+}
+
+// Deleting a booking deletes its stays, so both halves go together.
+fn cancel(traveler: SignedIn<Text>, edit tx: Tx, id: Id<Bookings>) {
+  bookings = access.own_bookings(traveler)
+  booking = error.found(tx.find<Booking>(bookings, id))
+  if booking.check_in.day_number() < dates.today() {
+    fail error.conflict("A trip can't be canceled after its check-in day.", code: "has_begun")
+  }
+
+  tx.delete(bookings, booking)
+}
+
+// A host sees only the half of a split stay that's at their own listing.
+data HostedStay is Json, Row {
+  booking_id: Int,
+  check_in: Date,
+  check_out: Date,
+  nights_cents: Int,
+  cleaning_fee_cents: Int,
+}
+
+fn list_hosted_stays(
+  host: SignedIn<Text>,
+  edit tx: Tx,
+  id: Int,
+  paging: Paging,
+) -> Page<HostedStay> {
+  _ = error.found(tx.one<Int>("select id from {access.own_listings(host)} where id = {id}"))
+  tx.page<HostedStay>(
+    access.stays_hosted_by(host).where("listing_id = {id}"),
+    "check_out, booking_id",
+    paging.page(),
+  )
 }

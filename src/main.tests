@@ -2,6 +2,7 @@
 import json
 import keys { FakeKeys }
 import tasks
+import server/access_test { Customer }
 import server/db { Schema }
 import server/scenarios {
   Reply, TestClient, anonymous, as_user, becomes_true, day, kill, start, wait,
@@ -257,6 +258,43 @@ test "a split stay is booked whole, or not at all" {
   })
 }
 
+test "only its traveler sees or cancels a booking, and canceling frees both halves" {
+  with_server(() => {
+    (ann, bo, cy) = (add_member("ann"), add_member("bo"), add_member("cy"))
+    (attic, barn) = (add_listing(ann, "Attic"), add_listing(cy, "Barn"))
+    stays = [stay(barn, 1, 3), stay(attic, 3, 5)]
+    booked = book(bo, stays, 46_000)
+    path = "/bookings/{booked.int_at("id")}"
+    expect bo.get(path).body == booked.body
+      and bo.get("/bookings").json_at("items.0") == booked.body
+    expect ann.get(path).status() == 404 and ann.delete(path).status() == 404
+
+    hosted = ann.get("/listings/{attic}/stays")
+    expect hosted.int_at("items.size") == 1 and hosted.text_at("items.0.check_in") == july(3)
+    expect bo.get("/listings/{attic}/stays").status() == 404
+
+    expect bo.delete(path).status() == 204
+    expect book(cy, stays, 46_000).status() == 201
+  })
+}
+
+test "a booking outlasts a restart and its host's changes, and is final after its check-in day" {
+  with_server(() => {
+    (ann, bo) = (add_member("ann"), add_member("bo"))
+    id = add_listing(ann, "Attic")
+    (begun, today) = (book(bo, [stay(id, 1, 2)], 13_000), book(bo, [stay(id, 2, 3)], 13_000))
+    expect set_nights(ann, id, 1, 5, `"is_closed": true, "nightly_cents": 1`).status() == 204
+    expect ann.patch("/listings/{id}", `{"cleaning_days": 3}`).status() == 200
+
+    kill()
+    wait(day * 123)  // to July 2
+    start([])
+    expect bo.delete("/bookings/{begun.int_at("id")}").text_at("code") == "has_begun"
+    expect bo.get("/bookings/{begun.int_at("id")}").body == begun.body
+    expect bo.delete("/bookings/{today.int_at("id")}").status() == 204
+  })
+}
+
 // ## Races and faults
 
 fn count_bookings_and_stays() -> (Int, Int) {
@@ -329,4 +367,31 @@ test "the database itself refuses a shared night, a lost cleaning day, half a tr
     expect not database_accepts(12, booked_nights: 2) and not database_accepts(12, total_cents: 100)
     expect database_accepts(8) and database_accepts(12)
   })
+}
+
+// ## Every route
+
+fn set_up_member(name: Str) -> Customer {
+  member = add_member(name)
+  ids = [add_listing(member, name), add_listing(member, name)]
+  _ = set_nights(member, ids[0], 20, 21, `"min_nights": 2`)
+  _ = member.get("/listings/{ids[0]}/calendar?first_night={july(1)}&last_night={july(2)}")
+  _ = book(member, [stay(ids[0], 1, 3), stay(ids[1], 3, 5)], 46_000)
+  _ = book(member, [stay(ids[0], 7, 9)], 23_000)
+  for path in ["/listings", "/bookings", "/listings/{ids[0]}/stays"] {
+    _ = member.get("{path}?after={member.get("{path}?limit=1").text_at("next")}")
+  }
+
+  Customer { people: [member] }
+}
+
+// This finds each route by itself, and fails if one member can see or change another's data.
+test "each route keeps members apart" {
+  set_time_limit(5m)
+  access_test.run(with_server, set_up_member, [
+    :shared("GET /listings/:id"),
+    :shared("GET /listings/:id/calendar"),
+    :shared_input("POST /bookings", "listing_id"),
+    :untested("/accounts/*"),  // Only staff can call these.
+  ])
 }
