@@ -2,7 +2,7 @@
 // here, and no other module can make one.
 import ./calendar { Calendar, Span }
 import ./geo { Position }
-import ./units { Amenities, FeeCents, GuestCount }
+import ./units { Amenities, Cents, FeeCents, GuestCount }
 
 // Who is traveling, and what they can't do without.
 pub data Party { guests: GuestCount, amenities: Amenities }
@@ -77,7 +77,11 @@ pub fn split_refusal(first: Leg, second: Leg) -> SplitRefusal? {
   none
 }
 
-pub type Quote { pub readonly first: Leg, pub readonly second: Leg?, pub readonly total_cents: Int }
+pub type Quote {
+  pub readonly first: Leg,
+  pub readonly second: Leg?,
+  pub readonly total_cents: Cents,
+}
   claim if @second is none {
     @total_cents == @first.nights_cents + @first.cleaning_fee_cents
   }

@@ -7,6 +7,7 @@ pub const max_cleaning_days = 30
 
 // Money is in hundredths of the service's one currency.
 const max_price_cents = 10_000_000_000
+pub type Cents = Int where it >= 0
 pub type NightlyCents = Int where 1 <= it <= max_price_cents
 pub type FeeCents = Int where 0 <= it <= max_price_cents
 
