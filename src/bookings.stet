@@ -93,7 +93,7 @@ fn quote_again(edit tx: Tx, party: Party, stays: WantedStays) -> Quote {
 }
 
 fn quote_leg(edit tx: Tx, party: Party, wanted: WantedStay) -> Leg {
-  stay = dates.stay(wanted.check_in, wanted.check_out)
+  stay = dates.stay(wanted.check_in, wanted.check_out, dates.today())
   places = inventory.load(edit tx, access.listed().where("id = {wanted.listing_id}"), stay)
   place = places.first() else fail error.not_found("There's no listing {wanted.listing_id}.")
   if not place.suits(party) {

@@ -10,12 +10,12 @@ pub fn today() -> Day { time.date(Clock.now()).day_number() }
 // The nights of a calendar from `first` to `last`, including both.
 pub fn nights_through(first: Date, last: Date) -> Span {
   error.check(first <= last, "The last night is before the first.", code: "bad_dates")
-  on_sale(first.day_number(), last.day_number() + 1)
+  on_sale(first.day_number(), last.day_number() + 1, today())
 }
 
-pub fn stay(check_in: Date, check_out: Date) -> Span {
+pub fn stay(check_in: Date, check_out: Date, as_of: Day) -> Span {
   error.check(check_in < check_out, "Check-out has to be after check-in.", code: "bad_dates")
-  span = on_sale(check_in.day_number(), check_out.day_number())
+  span = on_sale(check_in.day_number(), check_out.day_number(), as_of)
   check_length(span)
   span
 }
@@ -28,8 +28,8 @@ pub fn check_length(trip: Span) {
   )
 }
 
-fn on_sale(start: Int, end: Int) -> Span {
-  calendar.on_sale(start, end, today()) else fail error.bad_request(
+fn on_sale(start: Int, end: Int, as_of: Day) -> Span {
+  calendar.on_sale(start, end, as_of) else fail error.bad_request(
     "Nights have to be in the {calendar.nights_on_sale} that begin today.",
     code: "not_on_sale",
   )

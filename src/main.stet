@@ -15,12 +15,14 @@ import ./bookings
 import ./calendars
 import ./database
 import ./listings
+import ./searches
 
 fn add_routes(edit router: http.Router<Text>) {
   accounts.add_routes(edit router)
   listings.add_routes(edit router)
   calendars.add_routes(edit router)
   bookings.add_routes(edit router)
+  searches.add_routes(edit router)
   router.health("/healthz", () => true)
 }
 

@@ -295,6 +295,61 @@ test "a booking outlasts a restart and its host's changes, and is final after it
   })
 }
 
+// ## Searches
+
+fn search(client: TestClient, check_in: Int, check_out: Int, more: Str = "") -> Reply {
+  client.get(
+    "/search?latitude=43&longitude=5&check_in={july(check_in)}&check_out={july(check_out)}{more}"
+  )
+}
+
+// One field of each offer.
+fn offered(reply: Reply, field: Str) -> Text {
+  List.filled_by(reply.int_at("offers.size"), at => reply.json_at("offers.{at}.{field}")).join(" ")
+}
+
+test "a search finds the listed places in its area that suit the party, cheapest first" {
+  with_server(() => {
+    ann = add_member("ann")
+    (attic, barn) = (add_listing(ann, "Attic"), add_listing(ann, "Barn", latitude: 43.08))
+    far = add_listing(ann, "Far", latitude: 43.1)
+    _ = add_listing(ann, "Hidden", `"is_listed": false`)
+    _ = ann.patch(
+      "/listings/{barn}",
+      `{"cleaning_fee_cents": 0, "max_guests": 4, "amenities": ["pool", "wifi"]}`,
+    )
+
+    expect offered(search(ann, 1, 3), "stays.0.name") == `"Barn" "Attic"`
+    expect offered(search(ann, 1, 3), "total_cents") == "20000 23000"
+    expect offered(search(ann, 1, 3, "&radius_km=12"), "stays.0.listing_id")
+      == "{barn} {attic} {far}"
+    for more in ["&guests=4", "&amenity=wifi&amenity=pool", "&limit=1"] {
+      expect offered(search(ann, 1, 3, more), "stays.0.name") == `"Barn"`
+    }
+
+    _ = ann.patch("/listings/{barn}", `{"longitude": 6}`)
+    expect offered(search(ann, 1, 3), "stays.0.name") == `"Attic"`
+    for more in ["&amenity=WiFi", "&radius_km=0", "&max_shift_days=8"] {
+      expect search(ann, 1, 3, more).status() == 400
+    }
+  })
+}
+
+test "dates are shifted to an arrival day, or past another guest and the cleaning after them" {
+  with_server(() => {
+    ann = add_member("ann")
+    _ = add_listing(ann, "Attic", `"arrival_days": ["saturday"]`)
+    barn = add_listing(ann, "Barn", `"cleaning_days": 7`)
+    expect book(ann, [stay(barn, 3, 5)], 23_000).status() == 201
+
+    reply = search(ann, 11, 13, "&max_shift_days=1")
+    expect offered(reply, "kind") == `"shifted" "shifted"`
+      and offered(reply, "shift_days") == "-1 1"
+    expect offered(reply, "stays.0.check_in") == `"2027-07-10" "2027-07-12"`
+    expect search(ann, 11, 13, "&max_shift_days=0").body == `{"offers":[]}`
+  })
+}
+
 // ## Races and faults
 
 fn count_bookings_and_stays() -> (Int, Int) {
@@ -378,6 +433,7 @@ fn set_up_member(name: Str) -> Customer {
   _ = member.get("/listings/{ids[0]}/calendar?first_night={july(1)}&last_night={july(2)}")
   _ = book(member, [stay(ids[0], 1, 3), stay(ids[1], 3, 5)], 46_000)
   _ = book(member, [stay(ids[0], 7, 9)], 23_000)
+  _ = search(member, 10, 12)
   for path in ["/listings", "/bookings", "/listings/{ids[0]}/stays"] {
     _ = member.get("{path}?after={member.get("{path}?limit=1").text_at("next")}")
   }
@@ -391,6 +447,7 @@ test "each route keeps members apart" {
   access_test.run(with_server, set_up_member, [
     :shared("GET /listings/:id"),
     :shared("GET /listings/:id/calendar"),
+    :shared("GET /search"),
     :shared_input("POST /bookings", "listing_id"),
     :untested("/accounts/*"),  // Only staff can call these.
   ])
