@@ -350,6 +350,26 @@ test "dates are shifted to an arrival day, or past another guest and the cleanin
   })
 }
 
+test "a split stay can be booked as it was offered, and is then no longer offered" {
+  with_server(() => {
+    (ann, bo) = (add_member("ann"), add_member("bo"))
+    (attic, barn) = (add_listing(ann, "Attic"), add_listing(ann, "Barn", latitude: 43.02))
+    _ = set_nights(ann, attic, 16, 31, `"is_closed": true`)
+    _ = set_nights(ann, barn, 1, 15, `"is_closed": true`)
+    expect search(bo, 10, 20, "&max_move_km=2").int_at("offers.size") == 0
+
+    reply = search(bo, 10, 20)
+    expect offered(reply, "kind") == `"split"` and offered(reply, "total_cents") == "106000"
+    expect offered(reply, "departure_percent") == "12"
+    expect 2222 <= reply.int_at("offers.0.move_meters") <= 2226
+
+    stays = json.decode<List<WantedStay>>(reply.json_at("offers.0.stays"))
+    expect stays == [stay(attic, 10, 16), stay(barn, 16, 20)]
+    expect book(bo, stays, 106_000).status() == 201
+    expect search(bo, 10, 20).int_at("offers.size") == 0
+  })
+}
+
 // ## Races and faults
 
 fn count_bookings_and_stays() -> (Int, Int) {

@@ -10,7 +10,7 @@ import ./access
 import ./dates
 import ./inventory
 import ./rules/geo { Latitude, Longitude, Position }
-import ./rules/offers { Offer, OfferCount, Request, ShiftDays }
+import ./rules/offers { Offer, OfferCount, MoveKm, Request, ShiftDays }
 import ./rules/quotes { Leg, Party, Place }
 import ./rules/search
 import ./rules/units { Amenities, GuestCount }
@@ -31,10 +31,11 @@ data Search is http.Query {
   guests: GuestCount = 1,
   amenity: Amenities = [],
   max_shift_days: ShiftDays = 3,
+  max_move_km: MoveKm = 5,
   limit: OfferCount = 20,
 }
 
-type Kind = exact | shifted
+type Kind = exact | shifted | split
 
 data StayView {
   listing_id: Int,
@@ -49,6 +50,7 @@ data OfferView {
   kind: Kind,
   total_cents: Int,
   shift_days: Int,
+  move_meters: Int?,
   departure_percent: Int,
   stays: List<StayView>,
 }
@@ -62,6 +64,7 @@ fn search_stays(_: SignedIn<Text>, call: http.Request, query: Search) -> Results
     stay: dates.stay(query.check_in, query.check_out, today),
     today,
     max_shift_days: query.max_shift_days,
+    max_move_km: query.max_move_km,
     limit: query.limit,
   }
 
@@ -96,10 +99,13 @@ fn load_candidates(edit tx: db.Tx, query: Search, request: Request) -> List<Plac
 }
 
 fn offer_view(offer: Offer, places: [Place]) -> OfferView {
+  move_meters =
+    offer.quote.second.map(second => offer.quote.first.position.meters_to(second.position))
   OfferView {
-    kind: if offer.is_exact() { :exact } else { :shifted },
+    kind: if offer.is_exact() { :exact } else if move_meters is none { :shifted } else { :split },
     total_cents: offer.quote.total_cents,
     shift_days: offer.shift_days,
+    move_meters,
     departure_percent: offer.rank.departure_percent,
     stays: offer.quote.legs().map(leg => stay_view(leg, places)),
   }

@@ -3,6 +3,7 @@ import ./calendar { Day, Span }
 import ./quotes { Leg, Party, Place, Quote }
 
 pub type ShiftDays = Int where 0 <= it <= 7
+pub type MoveKm = Int where 0 <= it <= quotes.max_move_km
 pub type OfferCount = Int where 1 <= it <= 100
 
 pub data Request {
@@ -10,6 +11,7 @@ pub data Request {
   stay: Span,
   today: Day,
   max_shift_days: ShiftDays,
+  max_move_km: MoveKm,
   limit: OfferCount,
 }
 
@@ -29,13 +31,16 @@ pub fn Request.window(self) -> Span {
 
 // An offer is ranked by its total, marked up by a percentage for how far it is from the request.
 const percent_per_shifted_day = 5
+const percent_for_moving = 10
+const percent_per_km_moved = 1
 
 // A lower rank comes first. The fields after `score` settle ties.
 pub data Rank is Ordered {
   score: Int,
   departure_percent: Int,
   shift_days: Int,
-  first_listing_id: Int,
+  listing_ids: (Int, Int),
+  first_check_out: Day,
 }
 
 // `shift_days` is negative if the trip is earlier than was asked.
@@ -50,10 +55,30 @@ pub fn whole(leg: Leg, shift_days: Int) -> Offer {
     score: quote.total_cents * (100 + departure_percent),
     departure_percent,
     shift_days,
-    first_listing_id: leg.listing_id,
+    listing_ids: (leg.listing_id, leg.listing_id),
+    first_check_out: leg.span.end,
   }
 
   Offer { quote, shift_days, rank }
+}
+
+pub fn split(first: Leg, second: Leg) -> Offer {
+  proved require quotes.split_refusal(first, second) is none
+
+  rank = split_rank(first, second, first.position.meters_to(second.position) / 1000)
+  Offer { quote: quotes.split(first, second), shift_days: 0, rank }
+}
+
+// The rank that these halves would have, if they were this many whole kilometers apart.
+pub fn split_rank(first: Leg, second: Leg, move_km: Int) -> Rank {
+  departure_percent = percent_for_moving + percent_per_km_moved * move_km
+  Rank {
+    score: (first.total_cents() + second.total_cents()) * (100 + departure_percent),
+    departure_percent,
+    shift_days: 0,
+    listing_ids: (first.listing_id, second.listing_id),
+    first_check_out: first.span.end,
+  }
 }
 
 // The offer has as many nights as were asked for, on dates that are allowed, and each of its legs
@@ -63,6 +88,8 @@ pub spec fn Offer.answers(self, request: Request, places: [Place]) -> Bool {
   @quote.first.span.start == request.stay.start + @shift_days
     and last.span.end == request.stay.end + @shift_days
     and -request.max_shift_days <= @shift_days <= request.max_shift_days
+    and (@quote.second is none or @shift_days == 0)
+    and @quote.first.position.is_within(last.position, request.max_move_km * 1000)
     and request.today <= @quote.first.span.start
     and last.span.end <= request.today + calendar.nights_on_sale
     and any place in places { @quote.first.is_at(place, request.party) }

@@ -62,6 +62,26 @@ pub fn Place.leg(self, party: Party, stay: Span) -> Leg {
   }
 }
 
+// Returns a leg for each of the places that takes this party for this stay.
+pub fn legs_at(places: [Place], party: Party, stay: Span) -> List<Leg> {
+  claim every leg in result {
+    leg.span == stay and any place in places { leg.is_at(place, party) }
+  }
+
+  claim if any place in places { place.suits(party) and place.calendar.allows(stay) } {
+    result.size > 0
+  }
+
+  var legs = List<Leg>()
+  for place in places {
+    if place.calendar.refusal(stay) is none and place.suits(party) {
+      legs.push(place.leg(party, stay))
+    }
+  }
+
+  legs
+}
+
 // Two places are nearby up to this distance. A search may ask for less.
 pub const max_move_km = 25
 

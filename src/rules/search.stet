@@ -2,6 +2,7 @@
 import ./calendar
 import ./offers { Offer, Request }
 import ./quotes { Place }
+import ./splits
 
 // Each place's calendar has to cover the request's window.
 pub fn best_offers(places: [Place], request: Request) -> List<Offer> {
@@ -22,7 +23,10 @@ pub fn best_offers(places: [Place], request: Request) -> List<Offer> {
   }
 
   var found = whole_stays(places, request, 0)
-  if found.is_empty() { found = shifted_stays(places, request) }
+  if found.is_empty() {
+    found = shifted_stays(places, request) + splits.best_splits(places, request)
+  }
+
   best_of(found, request.limit)
 }
 
@@ -53,15 +57,7 @@ fn whole_stays(places: [Place], request: Request, shift_days: Int) -> List<Offer
 
   (start, end) = (request.stay.start + shift_days, request.stay.end + shift_days)
   stay = calendar.on_sale(start, end, request.today) else return []
-
-  var found = List<Offer>()
-  for place in places {
-    if place.suits(request.party) and place.calendar.refusal(stay) is none {
-      found.push(offers.whole(place.leg(request.party, stay), shift_days))
-    }
-  }
-
-  found
+  quotes.legs_at(places, request.party, stay).map(leg => offers.whole(leg, shift_days))
 }
 
 fn shifted_stays(places: [Place], request: Request) -> List<Offer> {

@@ -6,6 +6,7 @@ const ten_nights = Request {
   stay: span(10, 20),
   today: 0,
   max_shift_days: 3,
+  max_move_km: 5,
   limit: 20,
 }
 
@@ -35,8 +36,10 @@ test "whole stays are ranked by their totals, and hide a cheaper alternative" {
 
 test "each shifted day counts as 5% more, and a tie goes to the nearer dates" {
   one_day = free_only(open_place(9, cents: 110), 11, 21)
-  expect found([free_only(open_place(1, cents: 104), 8, 18), one_day]) == ["1:8-18", "9:11-21"]
-  expect found([free_only(open_place(1, cents: 105), 8, 18), one_day]) == ["9:11-21", "1:8-18"]
+  expect found([free_only(open_place(1, cents: 104), 8, 18), one_day])
+    == ["1:8-18", "9:11-21", "1:10-18 9:18-20"]
+  expect found([free_only(open_place(1, cents: 105), 8, 18), one_day])
+    == ["9:11-21", "1:8-18", "1:10-18 9:18-20"]
 }
 
 test "dates move no further than was asked, and never off sale" {
@@ -45,4 +48,35 @@ test "dates move no further than was asked, and never off sale" {
   expect found(early[..] + late, Request { ..ten_nights, max_shift_days: 2 }).is_empty()
   expect found(early, Request { ..ten_nights, today: 8 }).is_empty()
   expect found(late, Request { ..ten_nights, today: 22 - calendar.nights_on_sale }).is_empty()
+}
+
+test "a pair is offered once, moving on the cheapest day that both hosts allow" {
+  first = free_only(open_place(1, cents: 50), 10, 17)
+  var second = free_only(open_place(2), 13, 20)
+  expect found([first, second]) == ["1:10-17 2:17-20"]
+  second.calendar.nights[17].min_nights = 4
+  expect found([first, second]) == ["1:10-16 2:16-20"]
+  second.calendar.nights[16].takes_arrivals = false
+  expect found([first, second]) == ["1:10-15 2:15-20"]
+}
+
+test "no split is offered with a night uncovered, a half too far away or an amenity missing" {
+  first = free_only(Place { ..open_place(1), amenities: ["cot"] }, 10, 15)
+  expect found([first, free_only(open_place(2, meters: 5000), 15, 20)]) == ["1:10-15 2:15-20"]
+  expect found([first, free_only(open_place(2, meters: 5001), 15, 20)]).is_empty()
+  expect found([first, free_only(open_place(2), 16, 20)]).is_empty()
+
+  needs_cot = Request { ..ten_nights, party: quotes.Party { guests: 2, amenities: ["cot"] } }
+  expect found([first, free_only(open_place(2), 15, 20)], needs_cot).is_empty()
+}
+
+test "a move counts as 10% more and 1% a kilometer, against shifted stays and other splits" {
+  places = [
+    free_only(open_place(1), 10, 15),
+    free_only(open_place(2, cents: 99, meters: 4000), 15, 20),
+    free_only(open_place(3, meters: 999), 15, 20),
+    free_only(open_place(4, cents: 106, meters: 50_000), 11, 21),
+  ]
+  expect found(places) == ["1:10-15 3:15-20", "4:11-21", "1:10-15 2:15-20"]
+  expect found(places, Request { ..ten_nights, limit: 1 }) == ["1:10-15 3:15-20"]
 }
