@@ -1,4 +1,6 @@
+import random
 import ./calendar { Day }
+import ./model
 import ./samples { couple, open_place, span }
 
 const ten_nights = Request {
@@ -79,4 +81,57 @@ test "a move counts as 10% more and 1% a kilometer, against shifted stays and ot
   ]
   expect found(places) == ["1:10-15 3:15-20", "4:11-21", "1:10-15 2:15-20"]
   expect found(places, Request { ..ten_nights, limit: 1 }) == ["1:10-15 3:15-20"]
+}
+
+// Most of these can't take days 10 to 20, so that alternatives are common. They have few prices, so
+// that ties are too.
+fn random_place(edit rng: random.Rng, id: Int) -> Place {
+  var place = open_place(
+    id,
+    cents: 100 + 10 * rng.below(2),
+    fee: 50 * rng.below(2),
+    meters: 500 * rng.below(14),
+  )
+  place.max_guests = 1 + rng.below(8)
+  if rng.below(4) > 0 { place.amenities = ["cot"] }
+  place.calendar.cleaning_days = rng.below(3)
+  for _ in 0..1 + rng.below(2) {
+    start = 7 + rng.below(15)
+    place.calendar.booked.push(span(start, start + 1 + rng.below(2)))
+  }
+
+  for edit night in place.calendar.nights {
+    if rng.below(10) == 0 { night.cents = 200 }
+    if rng.below(5) == 0 { night.min_nights = 1 + rng.below(11) }
+    night.takes_arrivals = rng.below(6) > 0
+    night.is_closed = rng.below(30) == 0
+  }
+
+  place
+}
+
+test "the search gives just what trying every date and pair does" (seed: u64) {
+  var rng = random.new(seed)
+  var places = List.filled_by(rng.below(30), id => random_place(edit rng, id))
+  rng.shuffle(edit places)
+  request = Request {
+    party: quotes.Party { guests: 2, amenities: if rng.below(2) == 0 { ["cot"] } else { [] } },
+    stay: span(10, 20 - rng.below(2) * rng.below(10)),
+    today: rng.below(11),
+    max_shift_days: rng.below(8),
+    max_move_km: rng.below(7),
+    limit: 1 + rng.below(12),
+  }
+
+  expect model.search(places, request) == best_offers(places, request).map(offer => model.Found {
+    stays: offer.quote.legs().map(leg => (leg.listing_id, Int(leg.span.start), Int(leg.span.end))),
+    total_cents: offer.quote.total_cents,
+    departure_percent: offer.rank.departure_percent,
+  })
+}
+
+test "among equal halves the lowest id wins, whatever order the places come in" {
+  seconds = [5, 9, 2].map(id => free_only(open_place(id), 15, 20))
+  places = seconds + [free_only(open_place(1), 10, 15)]
+  expect found(places, Request { ..ten_nights, limit: 1 }) == ["1:10-15 2:15-20"]
 }

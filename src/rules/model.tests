@@ -1,0 +1,89 @@
+// A slow, plain search to compare the real one with. It's written from the spec and README.md,
+// tries every date and pair, and calls none of the code that it checks.
+import ./offers { Request }
+import ./quotes { Place }
+
+// One stay: the listing's id, the day of check-in and the day of check-out.
+pub type Stay = (Int, Int, Int)
+
+pub data Found { stays: List<Stay>, total_cents: Int, departure_percent: Int }
+
+// Returns the stay's total, or none if the place won't take it.
+fn total_at(place: Place, request: Request, start: Int, end: Int) -> Int? {
+  if start < request.today or request.party.guests > place.max_guests { return none }
+  if request.party.amenities.any(wanted => not place.amenities.has(wanted)) { return none }
+
+  calendar = place.calendar
+  arrival = calendar.nights[start - calendar.first_day]
+  if not arrival.takes_arrivals or end - start < arrival.min_nights { return none }
+
+  for other in calendar.booked {
+    for day in start..end + calendar.cleaning_days {
+      if other.start <= day < other.end + calendar.cleaning_days { return none }
+    }
+  }
+
+  var total: Int = place.cleaning_fee_cents
+  for day in start..end {
+    night = calendar.nights[day - calendar.first_day]
+    if night.is_closed { return none }
+    total += night.cents
+  }
+
+  total
+}
+
+// The places have to be along one road, as the samples are.
+fn best_split(first: Place, second: Place, request: Request) -> Found? {
+  meters = (first.position.x - second.position.x).abs()
+  if first.id == second.id or meters > request.max_move_km * 1000 { return none }
+
+  (start, end) = (request.stay.start, request.stay.end)
+  var best: Found? = none
+  for day in start + 1..end {
+    before = total_at(first, request, start, day) else continue
+    after = total_at(second, request, day, end) else continue
+    if best is some(found) and found.total_cents <= before + after { continue }
+    best = Found {
+      stays: [(first.id, start, day), (second.id, day, end)],
+      total_cents: before + after,
+      departure_percent: 10 + meters / 1000,
+    }
+  }
+
+  best
+}
+
+pub fn search(places: [Place], request: Request) -> List<Found> {
+  var found = List<Found>()
+  for shift in -request.max_shift_days..=request.max_shift_days {
+    (start, end) = (request.stay.start + shift, request.stay.end + shift)
+    for place in places {
+      total_cents = total_at(place, request, start, end) else continue
+      found.push(Found {
+        stays: [(place.id, start, end)],
+        total_cents,
+        departure_percent: 5 * shift.abs(),
+      })
+    }
+  }
+
+  for first in places {
+    found += places.filter_map(second => best_split(first, second, request))
+  }
+
+  if found.any(each => each.departure_percent == 0) {
+    found.retain(each => each.departure_percent == 0)
+  }
+
+  found.sort_by(
+    each => (
+      each.total_cents * (100 + each.departure_percent),
+      each.departure_percent,
+      each.stays[0].1,
+      each.stays.map(stay => stay.0),
+    )
+  )
+  found.truncate(request.limit)
+  found
+}
