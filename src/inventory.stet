@@ -21,9 +21,19 @@ data ListingRow is Row {
 
 data NightRow is Row { listing_id: Int, night: Date, special: SpecialTerms }
 
+// A search can cover a million special nights, which take far more memory as rows than as
+// calendars.
+const listings_per_batch = 250
+
 // Returns these listings in order of id, each with its calendar for the nights in `window`.
 pub fn load(edit tx: Tx, listings: sql.Rows<Listings>, window: Span) -> List<Place> {
   rows = tx.all<ListingRow>("select * from {listings} order by id")
+  var places = List<Place>()
+  for batch in rows.chunks(listings_per_batch) { places += with_calendars(edit tx, batch, window) }
+  places
+}
+
+fn with_calendars(edit tx: Tx, rows: [ListingRow], window: Span) -> List<Place> {
   var places = Map.of(rows, row => (row.id, row.place(window)))
   ids = places.keys()
 

@@ -5,6 +5,7 @@ import time { Date }
 import server/db
 import server/http { SignedIn }
 import server/row
+import server/slots
 import server/verbs { Verbs }
 import ./access
 import ./dates
@@ -15,10 +16,16 @@ import ./rules/quotes { Leg, Party, Place }
 import ./rules/search
 import ./rules/units { Amenities, GuestCount }
 
-pub fn add_routes(edit router: http.Router<Text>) { router.read("GET /search", search_stays) }
+pub fn add_routes(edit router: http.Router<Text>) {
+  // The largest search computes for seconds. That happens on another thread.
+  router.with(http.Options { cpu: 25s }, group => group.read("GET /search", search_stays))
+}
 
 // A larger search is refused, since leaving some listings out could hide the best offer.
 const max_listings_searched = 10_000
+
+// This bounds the memory that searches take, and leaves connections free for bookings.
+const max_searches_at_once = 6
 
 type RadiusKm = Int where 1 <= it <= 100
 
@@ -68,6 +75,15 @@ fn search_stays(_: SignedIn<Text>, call: http.Request, query: Search) -> Results
     limit: query.limit,
   }
 
+  slots.run_when_free(
+    "search",
+    () => max_searches_at_once,
+    15s,
+    () => find_offers(call, query, request),
+  ) else fail error.new(429, "Too many searches are waiting.", code: "busy")
+}
+
+fn find_offers(call: http.Request, query: Search, request: Request) -> Results {
   // The database's connection is given back before the search, which can take a while.
   places = db.snapshot(tx => load_candidates(edit tx, query, request))
   found = call.compute(() => search.best_offers(places, request))

@@ -1,4 +1,4 @@
-"""Starts the built program and calls it. The scripts in test/ and slow/ share this."""
+"""Starts the built program and calls it. The scripts in this folder share this."""
 import contextlib
 import datetime
 import http.client

@@ -25,6 +25,10 @@ pub fn Place.suits(self, party: Party) -> Bool {
   party.guests <= @max_guests and party.amenities.all(wanted => @amenities.has(wanted))
 }
 
+pub spec fn Party.is_suited_by(self, places: [Place]) -> Bool {
+  every place in places { place.suits(self) }
+}
+
 // A stay at one place, which is all of a trip or one half of it.
 pub type Leg {
   pub readonly listing_id: Int,
@@ -62,21 +66,19 @@ pub fn Place.leg(self, party: Party, stay: Span) -> Leg {
   }
 }
 
-// Returns a leg for each of the places that takes this party for this stay.
+// Returns a leg for each of the places that allows this stay. A search asks this for many stays,
+// and comparing amenities is slow, so it picks out the places that suit the party beforehand.
 pub fn legs_at(places: [Place], party: Party, stay: Span) -> List<Leg> {
+  proved require party.is_suited_by(places)
   claim every leg in result {
     leg.span == stay and any place in places { leg.is_at(place, party) }
   }
 
-  claim if any place in places { place.suits(party) and place.calendar.allows(stay) } {
-    result.size > 0
-  }
+  claim if any place in places { place.calendar.allows(stay) } { result.size > 0 }
 
   var legs = List<Leg>()
   for place in places {
-    if place.calendar.refusal(stay) is none and place.suits(party) {
-      legs.push(place.leg(party, stay))
-    }
+    if place.calendar.refusal(stay) is none { legs.push(place.leg(party, stay)) }
   }
 
   legs

@@ -22,9 +22,10 @@ pub fn best_offers(places: [Place], request: Request) -> List<Offer> {
     }
   }
 
-  var found = whole_stays(places, request, 0)
+  suitable = places.filter(place => place.suits(request.party))
+  var found = whole_stays(suitable, request, 0)
   if found.is_empty() {
-    found = shifted_stays(places, request) + splits.best_splits(places, request)
+    found = shifted_stays(suitable, request) + splits.best_splits(suitable, request)
   }
 
   best_of(found, request.limit)
@@ -44,6 +45,7 @@ fn best_of(take found: List<Offer>, limit: Size) -> List<Offer> {
 
 // The offers of one place for the whole trip, moved by this many days.
 fn whole_stays(places: [Place], request: Request, shift_days: Int) -> List<Offer> {
+  proved require request.party.is_suited_by(places)
   require shift_days.abs() <= request.max_shift_days
   claim every offer in result {
     offer.answers(request, places) and offer.shift_days == shift_days and offer.quote.second is none
@@ -61,6 +63,7 @@ fn whole_stays(places: [Place], request: Request, shift_days: Int) -> List<Offer
 }
 
 fn shifted_stays(places: [Place], request: Request) -> List<Offer> {
+  proved require request.party.is_suited_by(places)
   claim every offer in result { offer.answers(request, places) }
 
   var found = List<Offer>()

@@ -7,6 +7,7 @@ import ./quotes { Leg, Party, Place }
 // Returns at most `request.limit` offers, best first. Two places are offered once in each order,
 // with the day of the move that ranks best.
 pub fn best_splits(places: [Place], request: Request) -> List<Offer> {
+  proved require request.party.is_suited_by(places)
   require request.is_on_sale()
   claim every offer in result { offer.answers(request, places) }
 
@@ -23,13 +24,24 @@ pub fn best_splits(places: [Place], request: Request) -> List<Offer> {
 
 // Ties are in order of id, as they are in a Rank, which `try_partners` relies on to stop early.
 fn cheapest_first(places: [Place], party: Party, stay: Span) -> List<Leg> {
+  proved require party.is_suited_by(places)
+
   quotes.legs_at(places, party, stay).sorted_by(leg => (leg.total_cents(), leg.listing_id))
 }
 
+// Each of `seconds` costs at least as much as the one before, so it has to be at least as near to
+// make the list. `reach_km` is the longest move that still could, in whole kilometers.
 fn try_partners(edit best: List<Offer>, first: Leg, seconds: [Leg], request: Request) {
-  for second in seconds {
-    // If this pair wouldn't make the list even next door to each other, no later one would.
-    if not has_room(best, offers.split_rank(first, second, 0), request.limit) { return }
+  cheap_enough = seconds.partition_point(
+    second => has_room(best, offers.split_rank(first, second, 0), request.limit)
+  )
+  var reach_km: Int = request.max_move_km
+  for second in seconds[..cheap_enough] {
+    if not first.position.is_within(second.position, (reach_km + 1) * 1000) { continue }
+    while not has_room(best, offers.split_rank(first, second, reach_km), request.limit) {
+      if reach_km == 0 { return }
+      reach_km -= 1
+    }
 
     if first.position.is_within(second.position, request.max_move_km * 1000)
         and quotes.split_refusal(first, second) is none {
