@@ -4,6 +4,7 @@ import keys { FakeKeys }
 import tasks
 import server/access_test { Customer }
 import server/db { Schema }
+import server/request_search
 import server/scenarios {
   Reply, TestClient, anonymous, as_user, becomes_true, day, kill, start, wait,
 }
@@ -471,4 +472,9 @@ test "each route keeps members apart" {
     :shared_input("POST /bookings", "listing_id"),
     :untested("/accounts/*"),  // Only staff can call these.
   ])
+}
+
+test "no sequence of requests breaks a rule or gets a 500" (seed: request_search.Seed) {
+  set_time_limit(5m)
+  request_search.run(with_server, seed, set_up_member)
 }
