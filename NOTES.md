@@ -14,3 +14,20 @@
 5. When I book a split stay I get both halves or neither.
 6. If a listing takes my whole stay, I'm shown that and no alternatives. An offer that's cheaper and no further from my request is never ranked below the other.
 7. Only its host changes a listing, and only I see or cancel my booking.
+
+## Other rules
+- A stay's first night decides its minimum length, and whether a guest may arrive.
+- `cleaning_days` is the number of empty nights between one guest's check-out and the next one's check-in. With 0 they may be the same day. Cleaning may fall on closed nights.
+- A new booking follows the host's rules as they are then, including the cleaning days after an older booking. A host's later changes, even closing the nights or unlisting the place, leave existing bookings as they are.
+- An unlisted listing can't be found or booked, and only its host can see it. Listings aren't deleted.
+- Both halves of a split stay are inside the searched area. Distances are straight lines.
+- A search shows each shift of a listing's dates as its own offer. It shows two listings once in each order, moving on the cheapest day, or the earliest of those.
+- A search holds nothing. A booking is refused if the nights have gone, or if the total has changed in either direction.
+- A traveler may book any stay that keeps the rules, whether or not a search offered it.
+- A booking can be canceled through its check-in day, and only as a whole. It's then deleted. The service takes no payments.
+- A host sees the booking's id, dates and price at their own listing, but not who the traveler is, or the other half.
+- Nights are on sale for the 1,095 days that begin today, and a trip has at most 90.
+- An amenity is 1 to 40 of a-z, 0-9 and _, and is matched exactly. A listing or a search may have 100.
+- A night costs at least a cent. A price or a fee is at most 10,000,000,000 cents, a party at most 100 guests, and cleaning at most 30 days.
+- A host may have 1,000 listings, and a traveler 100 upcoming bookings.
+- A search that matches over 10,000 listings is refused with `too_broad`, and not answered from some of them. Each copy of the server runs six searches at a time, and one that has waited 15 seconds gets 429.
