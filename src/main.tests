@@ -336,6 +336,24 @@ test "a search finds the listed places in its area that suit the party, cheapest
   })
 }
 
+test "a search with an unknown name is refused, just as a body is" {
+  with_server(() => {
+    ann = add_member("ann")
+    _ = add_listing(ann, "Attic")
+    for more in ["&amenities=pool", "&guest=5", "&Guests=5", "&amenity[]=pool", "&pool", "&=5"] {
+      reply = search(ann, 1, 3, more)
+      expect reply.status() == 400 and reply.text_at("code") == "unknown_name"
+    }
+
+    expect search(ann, 1, 3, "&guest=5").body
+      == ann.post("/listings", listing_body("Barn", `"guest": 5`)).body
+
+    // An escaped name and an empty pair aren't unknown.
+    known = "&%61menity=wifi&&guests=2&radius_km=1&max_shift_days=0&max_move_km=0&limit=1&"
+    expect offered(search(ann, 1, 3, known), "stays.0.name") == `"Attic"`
+  })
+}
+
 test "dates are shifted to an arrival day, or past another guest and the cleaning after them" {
   with_server(() => {
     ann = add_member("ann")

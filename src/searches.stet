@@ -1,7 +1,9 @@
 // Travelers search an area for a stay.
 import error
+import format
 import json { Json }
 import time { Date }
+import url
 import server/db
 import server/http { SignedIn }
 import server/row
@@ -42,6 +44,22 @@ data Search is http.Query {
   limit: OfferCount = 20,
 }
 
+const search_names = format.names_of<Search, http.InQuery>()
+
+// The library skips a query's unknown names, so `amenities=pool` would find places with no pool.
+// This is the error that it gives for one in a body.
+fn check_names(call: http.Request) {
+  (_, query) = call.target().cut('?')
+  for param in url.parse_query(query else "") {
+    if not search_names.has(param.name) {
+      fail error.with_field(
+        error.bad_request("isn't a known field", code: "unknown_name"),
+        param.name,
+      )
+    }
+  }
+}
+
 type Kind = exact | shifted | split
 
 data StayView {
@@ -65,6 +83,7 @@ data OfferView {
 data Results is Json { offers: List<OfferView> }
 
 fn search_stays(_: SignedIn<Text>, call: http.Request, query: Search) -> Results {
+  check_names(call)
   today = dates.today()
   request = Request {
     party: Party { guests: query.guests, amenities: query.amenity },
