@@ -112,5 +112,14 @@ pub Migrations is db.Schema {
             and other.check_in < new.check_out + listing.cleaning_days)
         """,
     ),
+    // A saved booking can only be deleted, with all of its stays. Otherwise a write could drop one
+    // half and shorten the booking to match, or move a stay into another's cleaning days.
+    db_rules.on_update("booking_is_final", "booking", "false"),
+    db_rules.on_update("stay_is_final", "stay", "false"),
+    db_rules.on_delete(
+      "stay_goes_with_booking",
+      "stay",
+      "not exists (select 1 from booking where booking.id = old.booking_id)",
+    ),
   ]
 }

@@ -1,6 +1,7 @@
 // These tests run the real server beside an empty database, on a simulated network and clock.
 import json
 import keys { FakeKeys }
+import sql
 import tasks
 import server/access_test { Customer }
 import server/db { Schema }
@@ -432,22 +433,32 @@ test "whatever fails, a split stay has both halves or neither, and a retry books
   })
 }
 
-// Writes a booking of one night as another program would, past the server's own checks.
-fn database_accepts(day_of_month: Int, booked_nights: Int = 1, total_cents: Int = 130) -> Bool {
+// ## The database's own rules
+
+// Sends these in one transaction as another program would, past the server's own checks. Returns
+// "saved", or else the error.
+fn write_directly(statements: [sql.Statement]) -> Text {
   with db.Pool = db.new_pool(), db.Db = test_db.of_scene() {
-    db.transaction(tx => tx.execute("""
+    db.transaction(tx => for statement in statements { tx.execute(statement) }) catch e {
+      return "{e}"
+    }
+  }
+
+  "saved"
+}
+
+// Writes a booking with one stay, of one night.
+fn database_accepts(day_of_month: Int, booked_nights: Int = 1, total_cents: Int = 130) -> Bool {
+  "saved" == write_directly([
+    """
       with added as (
         insert into booking (traveler_id, guests, check_in, check_out, total_cents)
         select 1, 1, day, day + {booked_nights}::int, {total_cents}
         from (select date '2027-06-30' + {day_of_month}::int as day) first_night
         returning id, check_in)
       insert into stay select id, 1, check_in, check_in + 1, 100, 30 from added
-      """)) catch _ {
-      return false
-    }
-  }
-
-  true
+      """,
+  ])
 }
 
 test "the database itself refuses a shared night, a lost cleaning day, half a trip or a wrong total" {
@@ -460,6 +471,67 @@ test "the database itself refuses a shared night, a lost cleaning day, half a tr
     expect not database_accepts(9) and not database_accepts(11)
     expect not database_accepts(12, booked_nights: 2) and not database_accepts(12, total_cents: 100)
     expect database_accepts(8) and database_accepts(12)
+  })
+}
+
+test "the database itself refuses to remove or change one half of a saved split stay" {
+  with_server(() => {
+    ann = add_member("ann")
+    [attic, barn, cabin] = ["Attic", "Barn", "Cabin"].map(name => add_listing(ann, name))
+      else panic("there are three names")
+    booked = book(ann, [stay(attic, 1, 3), stay(barn, 3, 5)], 46_000)
+    for (half, check_in) in [(attic, july(1)), (barn, july(3))] {
+      changes: List<List<sql.Statement>> = [
+        ["delete from stay where listing_id = {half}"],
+        ["delete from stay"],
+        ["update stay set check_in = check_in + 1 where listing_id = {half}"],
+        ["update stay set check_out = check_out + 1 where listing_id = {half}"],
+        ["update stay set cleaning_fee_cents = 0 where listing_id = {half}"],
+        ["insert into stay select id, {cabin}, check_in, check_in + 1, 0, 0 from booking"],
+        // After each of these, the booking would still add up.
+        ["update stay set listing_id = {cabin} where listing_id = {half}"],
+        ["update booking set guests = 9"],
+        [
+          "delete from stay where listing_id = {half}",
+          """
+            update booking set total_cents = 23000,
+              check_in = (select check_in from stay), check_out = (select check_out from stay)
+            """,
+        ],
+        [
+          "delete from stay where listing_id = {half}",
+          """
+            insert into stay
+            select id, {cabin}, {check_in}::date, {check_in}::date + 2, 20000, 3000 from booking
+            """,
+        ],
+      ]
+      for change in changes {
+        expect write_directly(change).starts_with("it broke the rule")
+      }
+    }
+
+    expect ann.get("/bookings/{booked.int_at("id")}").body == booked.body
+    expect write_directly(["delete from booking"]) == "saved"
+    expect count_bookings_and_stays() == (0, 0)
+  })
+}
+
+test "the database itself refuses new halves that have a gap or an overlap" {
+  with_server(() => {
+    ann = add_member("ann")
+    (attic, barn) = (add_listing(ann, "Attic"), add_listing(ann, "Barn"))
+    for gap in [1, -1, 0] {
+      outcome = write_directly([
+        """
+          insert into booking (traveler_id, guests, check_in, check_out, total_cents)
+          values (1, 1, '2027-07-01', '2027-07-05', 260)
+          """,
+        "insert into stay select id, {attic}, check_in, check_in + 2, 100, 30 from booking",
+        "insert into stay select id, {barn}, check_in + {2 + gap}::int, check_out, 100, 30 from booking",
+      ])
+      expect outcome == if gap == 0 { "saved" } else { "it broke the rule booking_is_whole" }
+    }
   })
 }
 
