@@ -1,5 +1,6 @@
 // A slow, plain search to compare the real one with. It's written from the spec and README.md,
 // tries every date and pair, and calls none of the code that it checks.
+import ./geo { Position }
 import ./offers { Request }
 import ./quotes { Place }
 
@@ -10,7 +11,8 @@ pub data Found { stays: List<Stay>, total_cents: Int, departure_percent: Int }
 
 // Returns the stay's total, or none if the place won't take it.
 fn total_at(place: Place, request: Request, start: Int, end: Int) -> Int? {
-  if start < request.today or request.party.guests > place.max_guests { return none }
+  if start < request.today or end > request.today + 1095 { return none }
+  if request.party.guests > place.max_guests { return none }
   if request.party.amenities.any(wanted => not place.amenities.has(wanted)) { return none }
 
   calendar = place.calendar
@@ -33,10 +35,15 @@ fn total_at(place: Place, request: Request, start: Int, end: Int) -> Int? {
   total
 }
 
-// The places have to be along one road, as the samples are.
+pub fn meters_between(a: Position, b: Position) -> F64 {
+  F64((a.x - b.x).pow(2) + (a.y - b.y).pow(2) + (a.z - b.z).pow(2)).sqrt()
+}
+
+pub fn whole_meters(meters: F64) -> Int { meters.floor().to_int() else panic("it's on the Earth") }
+
 fn best_split(first: Place, second: Place, request: Request) -> Found? {
-  meters = (first.position.x - second.position.x).abs()
-  if first.id == second.id or meters > request.max_move_km * 1000 { return none }
+  meters = meters_between(first.position, second.position)
+  if first.id == second.id or meters > F64(request.max_move_km * 1000) { return none }
 
   (start, end) = (request.stay.start, request.stay.end)
   var best: Found? = none
@@ -47,7 +54,7 @@ fn best_split(first: Place, second: Place, request: Request) -> Found? {
     best = Found {
       stays: [(first.id, start, day), (second.id, day, end)],
       total_cents: before + after,
-      departure_percent: 10 + meters / 1000,
+      departure_percent: 10 + whole_meters(meters) / 1000,
     }
   }
 

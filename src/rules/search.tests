@@ -1,5 +1,6 @@
 import random
 import ./calendar { Day }
+import ./geo { Position }
 import ./model
 import ./samples { couple, open_place, span }
 
@@ -83,15 +84,19 @@ test "a move counts as 10% more and 1% a kilometer, against shifted stays and ot
   expect found(places, Request { ..ten_nights, limit: 1 }) == ["1:10-15 3:15-20"]
 }
 
+// These are on a grid, or a meter off it, so that many are at the very edge of a whole kilometer
+// from each other. Half are along one road.
+fn random_position(edit rng: random.Rng, spacing: Int) -> Position {
+  x = spacing * rng.below(14) + rng.below(4) / 3
+  if rng.below(2) == 0 { return Position { x, y: 0, z: 0 } }
+  Position { x, y: spacing * (rng.below(9) - 4), z: spacing * (rng.below(9) - 4) }
+}
+
 // Most of these can't take days 10 to 20, so that alternatives are common. They have few prices, so
 // that ties are too.
-fn random_place(edit rng: random.Rng, id: Int) -> Place {
-  var place = open_place(
-    id,
-    cents: 100 + 10 * rng.below(2),
-    fee: 50 * rng.below(2),
-    meters: 500 * rng.below(14),
-  )
+fn random_place(edit rng: random.Rng, id: Int, spacing: Int) -> Place {
+  var place = open_place(id, cents: 100 + 10 * rng.below(2), fee: 50 * rng.below(2))
+  place.position = random_position(edit rng, spacing)
   place.max_guests = 1 + rng.below(8)
   if rng.below(4) > 0 { place.amenities = ["cot"] }
   place.calendar.cleaning_days = rng.below(3)
@@ -110,24 +115,44 @@ fn random_place(edit rng: random.Rng, id: Int) -> Place {
   place
 }
 
+fn random_request(edit rng: random.Rng, spacing: Int) -> Request {
+  stay = span(10, 20 - rng.below(2) * rng.below(10))
+  Request {
+    party: quotes.Party { guests: 2, amenities: if rng.below(2) == 0 { ["cot"] } else { [] } },
+    stay,
+    // The stay is near the first night on sale, or near the last.
+    today: if rng.below(2) == 0 { rng.below(11) } else { stay.end - 1095 + rng.below(9) },
+    max_shift_days: rng.below(8),
+    max_move_km: rng.below(if spacing == 500 { 7 } else { 26 }),
+    limit: if rng.below(8) == 0 { 100 } else { 1 + rng.below(12) },
+  }
+}
+
 test "the search gives just what trying every date and pair does" (seed: u64) {
   var rng = random.new(seed)
-  var places = List.filled_by(rng.below(30), id => random_place(edit rng, id))
-  rng.shuffle(edit places)
-  request = Request {
-    party: quotes.Party { guests: 2, amenities: if rng.below(2) == 0 { ["cot"] } else { [] } },
-    stay: span(10, 20 - rng.below(2) * rng.below(10)),
-    today: rng.below(11),
-    max_shift_days: rng.below(8),
-    max_move_km: rng.below(7),
-    limit: 1 + rng.below(12),
+  for spacing in [500, 500, 2500] {
+    var places = List.filled_by(rng.below(30), id => random_place(edit rng, id, spacing))
+    rng.shuffle(edit places)
+    request = random_request(edit rng, spacing)
+    expect model.search(places, request) == best_offers(places, request).map(offer => model.Found {
+      stays: offer.quote.legs()
+        .map(leg => (leg.listing_id, Int(leg.span.start), Int(leg.span.end))),
+      total_cents: offer.quote.total_cents,
+      departure_percent: offer.rank.departure_percent,
+    })
+  }
+}
+
+test "a stay of any kind may have the first night on sale, or the last" {
+  halves = [free_only(open_place(1), 10, 15), free_only(open_place(2), 15, 20)]
+  for today in [10, 20 - 1095] {
+    expect found([open_place(1)], Request { ..ten_nights, today }) == ["1:10-20"]
+    expect found(halves, Request { ..ten_nights, today }) == ["1:10-15 2:15-20"]
   }
 
-  expect model.search(places, request) == best_offers(places, request).map(offer => model.Found {
-    stays: offer.quote.legs().map(leg => (leg.listing_id, Int(leg.span.start), Int(leg.span.end))),
-    total_cents: offer.quote.total_cents,
-    departure_percent: offer.rank.departure_percent,
-  })
+  (early, late) = ([free_only(open_place(1), 7, 17)], [free_only(open_place(1), 13, 23)])
+  expect found(early, Request { ..ten_nights, today: 7 }) == ["1:7-17"]
+  expect found(late, Request { ..ten_nights, today: 23 - 1095 }) == ["1:13-23"]
 }
 
 test "among equal halves the lowest id wins, whatever order the places come in" {
