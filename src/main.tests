@@ -10,6 +10,7 @@ import server/scenarios {
   Reply, TestClient, anonymous, as_user, becomes_true, day, kill, start, wait,
 }
 import server/test_db
+import ./comparison
 
 with scenarios
 
@@ -387,6 +388,27 @@ test "a split stay can be booked as it was offered, and is then no longer offere
     expect stays == [stay(attic, 10, 16), stay(barn, 16, 20)]
     expect book(bo, stays, 106_000).status() == 201
     expect search(bo, 10, 20).int_at("offers.size") == 0
+  })
+}
+
+// ## Against a plain service
+
+test "each reply is the one that a plain service gives" (season: comparison.Season, seed: u64) {
+  set_time_limit(5m)
+  with_server(
+    () => _ = comparison.run(add_member("ann"), add_member("bo"), season, seed, steps: 80)
+  )
+}
+
+test "a long comparison meets every kind of offer, and of answer to a booking" {
+  set_time_limit(5m)
+  with_server(() => {
+    seen = comparison.run(add_member("ann"), add_member("bo"), :last_on_sale, seed: 1, steps: 1000)
+    expected = """
+      exact shifted split accepted_1 accepted_2 not_on_sale not_found unsuitable booked cleaning
+      closed no_arrival too_short not_consecutive same_listing too_far price_changed
+      """
+    for outcome in expected.words() { expect seen.has(outcome) }
   })
 }
 

@@ -44,6 +44,19 @@ test "a hundredth of a degree is 1,112 m, even across the date line or a pole" {
   expect 1110 <= position(89.995, 0.0).meters_to(position(89.995, 180.0)) <= 1114
 }
 
+// The haversine formula gives the same straight line by another route. Each end is rounded, by
+// under a meter.
+test "a distance agrees with the haversine formula" (
+  a: (Latitude, Longitude),
+  b: (Latitude, Longitude),
+) {
+  north = ((a.0 - b.0).to_radians() / 2.0).sin()
+  east = ((a.1 - b.1).to_radians() / 2.0).sin()
+  share = north * north + a.0.to_radians().cos() * b.0.to_radians().cos() * east * east
+  meters = position(a.0, a.1).meters_to(position(b.0, b.1))
+  expect (F64(meters) - 2.0 * 6_371_000.0 * share.sqrt()).abs() < 3.0
+}
+
 test "meridians are half as far apart at 60 degrees" {
   expect 554 <= position(-60.0, 5.0).meters_to(position(-60.0, 5.01)) <= 558
 }

@@ -1,0 +1,255 @@
+// Sends drawn requests to the running server, and expects each whole reply to be the one that
+// plain_service.tests gives. That covers what the proofs can't see: the SQL and the JSON.
+import json
+import random { Rng }
+import time
+import server/scenarios { Reply, TestClient, move_clock }
+import ./plain_service { Booking, Details, Edit, Listing, Offer, Order, Service, Wanted, date }
+import ./rules/calendar { Span }
+import ./rules/geo
+import ./rules/offers { Request }
+import ./rules/quotes { Party }
+import ./rules/units { Amenities }
+
+// The requests are about one town and one month, so that they often meet.
+const season_days = 30
+
+pub table Season | days_ahead: Int {
+  first_on_sale  | 0
+  new_year       | 290
+  leap_day       | 350
+  last_on_sale   | 1095 - season_days
+}
+
+// The others are across the date line, and near the ends of the y and z axes.
+const towns = [(43.0, 5.0), (-17.0, 180.0), (0.0, -90.0), (89.4, 40.0)]
+
+const amenity_sets: List<Amenities> = [[], [], [], ["cot"], ["wifi"], ["wifi", "cot"]]
+
+type Comparison {
+  host: TestClient,
+  traveler: TestClient,
+  rng: Rng,
+  town: (F64, F64),
+  season_start: Int,
+  plain: Service,
+  seen: Set<Text> = Set(),
+}
+
+// Returns the kinds of offer and the answers to bookings that came up.
+pub fn run(
+  host: TestClient,
+  traveler: TestClient,
+  season: Season,
+  seed: u64,
+  steps: Int,
+) -> Set<Text> {
+  var rng = random.new(seed)
+  today = time.date(Clock.now()).day_number()
+  season_start = today + season.days_ahead
+  town = pick(edit rng, towns)
+  var comparison = Comparison { host, traveler, rng, town, season_start, plain: Service { today } }
+  for _ in 0..6 { comparison.add_listing() }
+  for _ in 0..steps { comparison.step() }
+  for id in comparison.plain.listings.keys() { comparison.look_at_calendar(id) }
+  expect read_list<Booking>(traveler.get("/bookings?limit=100"), "items")
+    == comparison.plain.bookings
+  comparison.seen
+}
+
+fn read_list<T: json.Json + Owned>(reply: Reply, field: Str) -> List<T> {
+  json.decode_strict<List<T>>(reply.json_at(field))
+}
+
+// ## Requests
+
+fn Comparison.step(edit self) {
+  // A full town would refuse everything.
+  if @plain.bookings.count(booking => booking.check_in >= date(@plain.today)) > 8 { @cancel() }
+
+  match @rng.below(20) {
+    0 => {
+      move_clock(24h)
+      @plain.today += 1
+      @season_start += 1
+    }
+    1 => @cancel()
+    2..=3 => @change_listing()
+    4..=7 => @change_calendar()
+    8..=12 => @book(@draw_order())
+    else => @search()
+  }
+}
+
+fn Comparison.add_listing(edit self) {
+  details = @draw_details()
+  id = @host.post("/listings", json.encode(details)).int_at("id")
+  @plain.listings[id] = Listing { details }
+}
+
+fn Comparison.change_listing(edit self) {
+  (id, details) = (@draw_id(), @draw_details())
+  expect @host.patch("/listings/{id}", json.encode(details)).status() == 200
+  @plain.listings[id].details = details
+}
+
+fn Comparison.change_calendar(edit self) {
+  (id, span) = (@draw_id(), @draw_span(6))
+  change = Edit {
+    first_night: date(span.start),
+    last_night: date(span.end - 1),
+    nightly_cents: @sometimes(50 + @rng.below(200)),
+    min_nights: @sometimes(1 + @rng.below(6)),
+    arrival_days: @sometimes(@draw_weekdays()),
+    is_closed: @sometimes(@rng.chance(0.7)),
+  }
+
+  expect @host.patch("/listings/{id}/calendar", json.encode(change)).status() == 204
+  @plain.listings[id].edits.push(change)
+}
+
+fn Comparison.look_at_calendar(self, id: Int) {
+  (first, last) = (date(@season_start), date(@season_start + season_days - 1))
+  reply = @host.get("/listings/{id}/calendar?first_night={first}&last_night={last}")
+  expect read_list<plain_service.ShownNight>(reply, "nights")
+    == List.filled_by(season_days, at => @plain.night(id, @season_start + at))
+}
+
+fn Comparison.search(edit self) {
+  (latitude, longitude) = @draw_spot(0.02)
+  radius_km = pick(edit @rng, [2, 3, 4, 10, 100])
+  request = Request {
+    party: @draw_party(),
+    stay: @draw_span(14),
+    today: @plain.today,
+    max_shift_days: @rng.below(8),
+    max_move_km: pick(edit @rng, [2, 5, 25]),
+    limit: pick(edit @rng, [2, 100, 100]),
+  }
+
+  query: List<Text> = [
+    "latitude={latitude}&longitude={longitude}&radius_km={radius_km}",
+    "check_in={date(request.stay.start)}&check_out={date(request.stay.end)}",
+    "max_shift_days={request.max_shift_days}&max_move_km={request.max_move_km}",
+    "limit={request.limit}&guests={request.party.guests}",
+  ]
+  needs = request.party.amenities.map(name => "amenity={name}")
+  found = read_list<Offer>(@traveler.get("/search?{(query + needs).join("&")}"), "offers")
+  expect found == @plain.search(geo.position(latitude, longitude), radius_km, request)
+  for offer in found { @seen.add(offer.kind) }
+
+  // Whatever is offered can be booked.
+  if @rng.chance(0.3) and @rng.choice(found) is some(offer) {
+    Party { guests, amenities } = request.party
+    stays = json.decode<List<Wanted>>(json.encode(offer.stays))
+    order = Order { guests, amenities, stays, total_cents: offer.total_cents }
+    expect @plain.broken_rules(order).is_empty()
+    @book(order)
+  }
+}
+
+fn Comparison.book(edit self, order: Order) {
+  broken = @plain.broken_rules(order)
+  reply = @traveler.post("/bookings", json.encode(order))
+  expect (reply.status() == 201) == broken.is_empty()
+  if broken.is_empty() {
+    booking = @plain.booking(reply.int_at("id"), order)
+    expect json.decode_strict<Booking>(reply.body) == booking
+    @plain.bookings.push(booking)
+    @seen.add("accepted_{order.stays.size}")
+  } else {
+    code: Text = if reply.status() == 404 { "not_found" } else { reply.text_at("code") }
+    expect broken.has(code)
+    @seen.add(code)
+  }
+}
+
+fn Comparison.cancel(edit self) {
+  booking = @rng.choice(@plain.bookings) else return
+  has_begun = booking.check_in < date(@plain.today)
+  expect @traveler.delete("/bookings/{booking.id}").status() == if has_begun { 409 } else { 204 }
+  if not has_begun { @plain.bookings.retain(other => other.id != booking.id) }
+}
+
+// ## Drawing values
+
+fn pick<T: Copy>(edit rng: Rng, choices: [T]) -> T { choices[rng.below(choices.size)] }
+
+// Returns a field that has this value, is null, or is left out.
+fn Comparison.sometimes<T>(edit self, take value: T) -> T?? {
+  match @rng.below(5) {
+    0..=1 => some(some(value))
+    2 => some(none)
+    else => none
+  }
+}
+
+fn Comparison.draw_id(edit self) -> Int { pick(edit @rng, @plain.listings.keys()) }
+
+fn Comparison.draw_span(edit self, max_nights: Int) -> Span {
+  start = @season_start + @rng.below(season_days)
+  Span { start, end: min(start + 1 + @rng.below(max_nights), @season_start + season_days) }
+}
+
+fn Comparison.draw_spot(edit self, max_degrees: F64) -> (F64, F64) {
+  latitude = @town.0 + max_degrees * (2.0 * @rng.float() - 1.0)
+  longitude = @town.1 + max_degrees * (2.0 * @rng.float() - 1.0)
+  (latitude, if longitude > 180.0 { longitude - 360.0 } else { longitude })
+}
+
+fn Comparison.draw_weekdays(edit self) -> List<Text> {
+  @rng.sample(plain_service.weekdays, pick(edit @rng, [2, 5, 7, 7]))
+}
+
+fn Comparison.draw_party(edit self) -> Party {
+  Party { guests: 1 + @rng.below(3), amenities: pick(edit @rng, amenity_sets) }
+}
+
+fn Comparison.draw_details(edit self) -> Details {
+  (latitude, longitude) = @draw_spot(pick(edit @rng, [0.03, 0.03, 0.03, 0.5]))
+  Details {
+    name: "Place {@rng.below(1000)}",
+    latitude,
+    longitude,
+    max_guests: 2 + @rng.below(4),
+    amenities: if @rng.chance(0.7) {
+      ["cot", "pool", "wifi"]
+    } else {
+      pick(edit @rng, amenity_sets)
+    },
+    nightly_cents: 100 + 10 * @rng.below(4),
+    cleaning_fee_cents: 35 * @rng.below(3),
+    min_nights: pick(edit @rng, [1, 1, 2, 3]),
+    arrival_days: @draw_weekdays(),
+    cleaning_days: pick(edit @rng, [0, 0, 1, 1, 2, 3, 9, 30]),
+    is_listed: @rng.chance(0.9),
+  }
+}
+
+// An order that breaks several rules would only test one of them, so this looks for a nearer miss.
+fn Comparison.draw_order(edit self) -> Order {
+  is_split = @rng.chance(0.6)
+  for _ in 0..10 {
+    order = @draw_any_order(is_split)
+    if Set.of(@plain.broken_rules(order)).size <= 1 { return order }
+  }
+
+  @draw_any_order(is_split)
+}
+
+// The second stay usually begins as the first ends, and it may run past the end of the season.
+fn Comparison.draw_any_order(edit self, is_split: Bool) -> Order {
+  span = @draw_span(4)
+  var stays: List<Wanted> = [
+    Wanted { listing_id: @draw_id(), check_in: date(span.start), check_out: date(span.end) },
+  ]
+  if is_split {
+    start = span.end + pick(edit @rng, [0, 0, 0, 0, 1, -1])
+    end = start + 1 + @rng.below(4)
+    stays.push(Wanted { listing_id: @draw_id(), check_in: date(start), check_out: date(end) })
+  }
+
+  Party { guests, amenities } = @draw_party()
+  total_cents = @plain.total(stays) + pick(edit @rng, [0, 0, 0, 0, 0, 0, 1, -1])
+  Order { guests, amenities, stays, total_cents }
+}
