@@ -7,10 +7,11 @@ import server/access_test { Customer }
 import server/db { Schema }
 import server/request_search
 import server/scenarios {
-  Reply, TestClient, anonymous, as_user, becomes_true, day, kill, start, wait,
+  Reply, TestClient, anonymous, as_user, becomes_true, day, kill, move_clock, start, wait,
 }
 import server/test_db
 import ./comparison
+import ./rules/geo
 
 with scenarios
 
@@ -301,9 +302,11 @@ test "a booking outlasts a restart and its host's changes, and is final after it
 // ## Searches
 
 fn search(client: TestClient, check_in: Int, check_out: Int, more: Str = "") -> Reply {
-  client.get(
-    "/search?latitude=43&longitude=5&check_in={july(check_in)}&check_out={july(check_out)}{more}"
-  )
+  search_dates(client, july(check_in), july(check_out), more)
+}
+
+fn search_dates(client: TestClient, check_in: Str, check_out: Str, more: Str = "") -> Reply {
+  client.get("/search?latitude=43&longitude=5&check_in={check_in}&check_out={check_out}{more}")
 }
 
 // One field of each offer.
@@ -388,6 +391,97 @@ test "a split stay can be booked as it was offered, and is then no longer offere
     expect stays == [stay(attic, 10, 16), stay(barn, 16, 20)]
     expect book(bo, stays, 106_000).status() == 201
     expect search(bo, 10, 20).int_at("offers.size") == 0
+  })
+}
+
+// ## The edges of what's loaded
+
+test "the area reaches exactly its radius, in every direction" {
+  with_server(() => {
+    (ann, center) = (add_member("ann"), geo.position(43.0, 5.0))
+    inside = [(3000, 0, 0), (0, 3000, 0), (0, 0, 3000), (1000, -2000, 2000)]
+    outside = [(3000, 1, 0), (0, 3000, 1), (1, 0, 3000), (1001, -2000, 2000)]
+    for (x, y, z) in inside[..] + outside {
+      for sign in [1, -1] {
+        id = add_listing(ann, "Attic")
+        expect write_directly([
+          """
+            update listing
+            set x = {center.x + sign * x}, y = {center.y + sign * y}, z = {center.z + sign * z}
+            where id = {id}
+            """,
+        ]) == "saved"
+      }
+    }
+
+    expect offered(search(ann, 1, 3, "&radius_km=3"), "stays.0.listing_id") == "1 2 3 4 5 6 7 8"
+  })
+}
+
+test "a booking counts from as far away as the longest cleaning, on either side" {
+  with_server(() => {
+    ann = add_member("ann")
+    id = add_listing(ann, "Attic", `"cleaning_days": 30`)
+
+    // These leave only July 10 to 12.
+    for (check_in, check_out) in [("2027-06-09", "2027-06-10"), ("2027-08-11", "2027-08-12")] {
+      expect book(ann, [WantedStay { listing_id: id, check_in, check_out }], 13_000).status() == 201
+    }
+
+    for check_in in [9, 11] {
+      expect book(ann, [stay(id, check_in, check_in + 2)], 23_000).text_at("code") == "cleaning"
+    }
+
+    for check_in in 2..=18 {
+      reply = search(ann, check_in, check_in + 2, "&max_shift_days=7")
+      expect offered(reply, "stays.0.check_in")
+        == if 3 <= check_in <= 17 { `"2027-07-10"` } else { "" }
+    }
+  })
+}
+
+test "each of 501 listings has its own nights and bookings, though they're loaded in batches" {
+  with_server(() => {
+    ann = add_member("ann")
+    for _ in 0..501 { _ = add_listing(ann, "Attic", `"arrival_days": []`) }
+    for id in [1, 249, 250, 251, 252, 500, 501] {
+      _ = set_nights(ann, id, 3, 3, "\"arrival_days\": [\"saturday\"], \"nightly_cents\": {id}")
+    }
+
+    for id in [249, 252] {
+      expect book(ann, [stay(id, 3, 4)], 3000 + id).status() == 201
+    }
+
+    for field in ["stays.0.listing_id", "stays.0.nights_cents"] {
+      expect offered(search(ann, 3, 4), field) == "1 250 251 500 501"
+    }
+  })
+}
+
+test "a search or a booking may have 90 nights, and any that's on sale today in UTC" {
+  with_server(() => {
+    ann = add_member("ann")
+    listing_id = add_listing(ann, "Attic")
+    move_clock(14h + 55m)  // to just before midnight
+    for (check_in, check_out, code) in [
+      ("2027-02-28", "2027-03-02", "not_on_sale"),
+      ("2030-02-27", "2030-03-01", "not_on_sale"),
+      ("0000-01-01", "9999-12-31", "not_on_sale"),
+      ("2027-03-01", "2027-05-31", "too_long"),
+      ("2027-03-03", "2027-03-02", "bad_dates"),
+    ] {
+      expect search_dates(ann, check_in, check_out).text_at("code") == code
+      expect book(ann, [WantedStay { listing_id, check_in, check_out }], 1).text_at("code") == code
+    }
+
+    for (check_in, check_out) in [("2027-03-01", "2027-05-30"), ("2029-11-30", "2030-02-28")] {
+      expect offered(search_dates(ann, check_in, check_out), "total_cents") == "903000"
+      expect book(ann, [WantedStay { listing_id, check_in, check_out }], 903_000).status() == 201
+    }
+
+    move_clock(5m)
+    expect search_dates(ann, "2027-03-01", "2027-03-02").text_at("code") == "not_on_sale"
+    expect offered(search_dates(ann, "2030-02-28", "2030-03-01"), "kind") == `"exact"`
   })
 }
 
