@@ -34,36 +34,95 @@ pub fn load(edit tx: Tx, listings: sql.Rows<Listings>, window: Span) -> List<Pla
 }
 
 fn with_calendars(edit tx: Tx, rows: [ListingRow], window: Span) -> List<Place> {
-  var places = Map.of(rows, row => (row.id, row.place(window)))
-  ids = places.keys()
-
-  for row in tx.all<NightRow>("""
+  ids = rows.map(row => row.id)
+  nights = tx.all<NightRow>("""
     select * from {access.special_nights_of(ids)}
     where night >= {window.start_date()} and night < {window.end_date()}
-    """) {
-    edit place = places.get(row.listing_id) else panic("only these listings were asked for")
-    place.calendar.nights[row.night.day_number() - window.start].apply(row.special)
-  }
+    """)
 
   // A stay outside the window matters too, if it's near enough to leave no time for cleaning.
   margin = rows.map(row => row.cleaning_days).max() else 0
-  for row in tx.all<TakenDates>("""
+  stays = tx.all<TakenDates>("""
     select * from {access.taken_dates(ids)}
     where check_out > {window.start_date()}::date - {margin}::int
       and check_in < {window.end_date()}::date + {margin}::int
-    """) {
-    edit place = places.get(row.listing_id) else panic("only these listings were asked for")
-    place.calendar.booked.push(Span {
-      start: row.check_in.day_number(),
-      end: row.check_out.day_number(),
-    })
-  }
+    """)
 
-  places.values()
+  assemble(rows, nights, stays, window)
 }
 
-// The listing as it would be with no special nights and no guests.
-fn ListingRow.place(self, window: Span) -> Place {
+fn assemble(
+  rows: [ListingRow],
+  nights: [NightRow],
+  stays: [TakenDates],
+  window: Span,
+) -> List<Place> {
+  claim result.size == rows.size
+  claim every at, row in rows {
+    row.describes(
+      result[at],
+      nights.filter(night => night.listing_id == row.id),
+      stays.filter(stay => stay.listing_id == row.id),
+      window,
+    )
+  }
+
+  nights_at = nights.group_by(night => night.listing_id)
+  stays_at = stays.group_by(stay => stay.listing_id)
+  rows.map(row => row.place(nights_at.get(row.id) else [], stays_at.get(row.id) else [], window))
+}
+
+// The place is this listing, with these special nights and stays and no others.
+spec fn ListingRow.describes(
+  self,
+  place: Place,
+  nights: [NightRow],
+  stays: [TakenDates],
+  window: Span,
+) -> Bool {
+  place.id == @id
+    and place.name == @name
+    and place.position == @position
+    and place.max_guests == @max_guests
+    and place.amenities == @amenities
+    and place.cleaning_fee_cents == @cleaning_fee_cents
+    and place.calendar.cleaning_days == @cleaning_days
+    and place.calendar.first_day == window.start
+    and place.calendar.nights.size == window.end - window.start
+    and every day in window.start..window.end {
+      place.calendar.nights[day - window.start].has_terms(@usual, terms_on(nights, day), day)
+    }
+    and place.calendar.booked.size == stays.size
+    and every at, stay in stays {
+      place.calendar.booked[at].has_dates(stay.check_in, stay.check_out)
+    }
+}
+
+// A listing has at most one row for a night.
+spec fn terms_on(nights: [NightRow], day: Int) -> SpecialTerms {
+  last = nights.last() else return SpecialTerms {}
+  if last.night.day_number() == day {
+    last.special
+  } else {
+    terms_on(nights[..nights.size - 1], day)
+  }
+}
+
+fn ListingRow.place(self, special_nights: [NightRow], stays: [TakenDates], window: Span) -> Place {
+  claim @describes(result, special_nights, stays, window)
+
+  var nights =
+    List.filled_by(window.nights(), at => @usual.night(window.start + at, SpecialTerms {}))
+  for at, row in special_nights {
+    invariant nights.size == window.end - window.start
+    invariant every day in window.start..window.end {
+      nights[day - window.start].has_terms(@usual, terms_on(special_nights[..at], day), day)
+    }
+
+    day = row.night.day_number()
+    nights[day - window.start] = @usual.night(day, row.special)
+  }
+
   Place {
     id: @id,
     name: @name,
@@ -73,9 +132,12 @@ fn ListingRow.place(self, window: Span) -> Place {
     cleaning_fee_cents: @cleaning_fee_cents,
     calendar: Calendar {
       first_day: window.start,
-      nights: @usual.nights(window),
+      nights,
       cleaning_days: @cleaning_days,
-      booked: [],
+      booked: stays.map(stay => Span {
+        start: stay.check_in.day_number(),
+        end: stay.check_out.day_number(),
+      }),
     },
   }
 }

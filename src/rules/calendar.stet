@@ -17,6 +17,10 @@ pub fn Span.start_date(self) -> Date { Date.from_day_number(@start) }
 
 pub fn Span.end_date(self) -> Date { Date.from_day_number(@end) }
 
+pub spec fn Span.has_dates(self, check_in: Date, check_out: Date) -> Bool {
+  @start == check_in.day_number() and @end == check_out.day_number()
+}
+
 pub const nights_on_sale = 1095
 
 // Returns these nights, unless one is in the past or more than three years away.
@@ -25,7 +29,15 @@ pub fn on_sale(start: Int, end: Int, today: Day) -> Span? {
   Span { start, end }
 }
 
-pub fn weekday(day: Day) -> Weekday { Weekday.all[Date.from_day_number(day).weekday() - 1] }
+pub fn weekday(day: Day) -> Weekday {
+  // January 1, 1970 was a Thursday.
+  claim result
+    == [Weekday.thursday, :friday, :saturday, :sunday, :monday, :tuesday, :wednesday][day.floor_mod(
+      7
+    )]
+
+  Weekday.all[Date.from_day_number(day).weekday() - 1]
+}
 
 // A host's terms for one night. `min_nights` applies to the stays that begin with it.
 pub data Night {
@@ -42,15 +54,6 @@ pub data UsualTerms is Row {
   arrival_days: Weekdays,
 }
 
-pub fn UsualTerms.nights(self, span: Span) -> List<Night> {
-  List.filled_by(span.nights(), at => Night {
-    cents: @nightly_cents,
-    min_nights: @min_nights,
-    takes_arrivals: @arrival_days.has(weekday(span.start + at)),
-    is_closed: false,
-  })
-}
-
 // One night's own terms. A none leaves the usual value.
 pub data SpecialTerms is Row {
   nightly_cents: NightlyCents? = none,
@@ -59,11 +62,23 @@ pub data SpecialTerms is Row {
   is_closed: Bool = false,
 }
 
-pub fn Night.apply(edit self, special: SpecialTerms) {
-  @cents = special.nightly_cents else @cents
-  @min_nights = special.min_nights else @min_nights
-  @takes_arrivals = special.takes_arrivals else @takes_arrivals
-  @is_closed = special.is_closed
+// The night has each of the special terms that's set, and otherwise the usual one for that day.
+pub spec fn Night.has_terms(self, usual: UsualTerms, special: SpecialTerms, day: Day) -> Bool {
+  @cents == (special.nightly_cents else usual.nightly_cents)
+    and @min_nights == (special.min_nights else usual.min_nights)
+    and @takes_arrivals == (special.takes_arrivals else usual.arrival_days.has(weekday(day)))
+    and @is_closed == special.is_closed
+}
+
+pub fn UsualTerms.night(self, day: Day, special: SpecialTerms) -> Night {
+  claim result.has_terms(self, special, day)
+
+  Night {
+    cents: special.nightly_cents else @nightly_cents,
+    min_nights: special.min_nights else @min_nights,
+    takes_arrivals: special.takes_arrivals else @arrival_days.has(weekday(day)),
+    is_closed: special.is_closed,
+  }
 }
 
 // A stretch of the calendar, from `first_day` on. `booked` has every stay that's in that stretch or
