@@ -62,6 +62,15 @@ data CalendarChange is Json {
 }
 
 fn CalendarChange.applied_to(self, before: SpecialTerms, day: Day) -> SpecialTerms {
+  claim result.nightly_cents == (@nightly_cents else before.nightly_cents)
+  claim result.min_nights == (@min_nights else before.min_nights)
+  claim result.is_closed == if @is_closed is some(given) { given == true } else { before.is_closed }
+  claim match @arrival_days {
+    some(some(days)) => result.takes_arrivals == days.has(calendar.weekday(day))
+    some(none) => result.takes_arrivals is none
+    none => result.takes_arrivals == before.takes_arrivals
+  }
+
   var after = before
   if @nightly_cents is some(cents) { after.nightly_cents = cents }
   if @min_nights is some(nights) { after.min_nights = nights }

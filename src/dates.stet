@@ -9,11 +9,25 @@ pub fn today() -> Day { time.date(Clock.now()).day_number() }
 
 // The nights of a calendar from `first` to `last`, including both.
 pub fn nights_through(first: Date, last: Date) -> Span {
+  claim if succeeds {
+    result.start == first.day_number() and result.end == last.day_number() + 1
+  }
+
   error.check(first <= last, "The last night is before the first.", code: "bad_dates")
   on_sale(first.day_number(), last.day_number() + 1, today())
 }
 
+// These are 1 to 90 nights, among the 1,095 that begin on the day `as_of`.
+pub spec fn can_be_sold(check_in: Date, check_out: Date, as_of: Day) -> Bool {
+  (start, end) = (check_in.day_number(), check_out.day_number())
+  as_of <= start < end <= as_of + 1095 and end - start <= 90
+}
+
 pub fn stay(check_in: Date, check_out: Date, as_of: Day) -> Span {
+  claim succeeds == can_be_sold(check_in, check_out, as_of)
+  claim if succeeds { result.has_dates(check_in, check_out) }
+
+  proof time.epoch_day_is_monotonic(check_in, check_out)
   error.check(check_in < check_out, "Check-out has to be after check-in.", code: "bad_dates")
   span = on_sale(check_in.day_number(), check_out.day_number(), as_of)
   check_length(span)

@@ -12,6 +12,7 @@ import server/verbs { Verbs }
 import ./access
 import ./dates
 import ./inventory
+import ./rules/calendar { Day }
 import ./rules/geo { Latitude, Longitude, Position }
 import ./rules/offers { Offer, OfferCount, MoveKm, Request, ShiftDays }
 import ./rules/quotes { Leg, Party, Place }
@@ -42,6 +43,32 @@ data Search is http.Query {
   max_shift_days: ShiftDays = 3,
   max_move_km: MoveKm = 5,
   limit: OfferCount = 20,
+}
+
+// The request has the party, the dates and the limits that the traveler sent.
+spec fn Search.asks_for(self, request: Request) -> Bool {
+  request.party.guests == @guests
+    and request.party.amenities == @amenity
+    and request.stay.has_dates(@check_in, @check_out)
+    and request.max_shift_days == @max_shift_days
+    and request.max_move_km == @max_move_km
+    and request.limit == @limit
+}
+
+fn Search.request(self, today: Day) -> Request {
+  claim succeeds == dates.can_be_sold(@check_in, @check_out, today)
+  claim if succeeds {
+    @asks_for(result) and result.today == today and result.is_on_sale()
+  }
+
+  Request {
+    party: Party { guests: @guests, amenities: @amenity },
+    stay: dates.stay(@check_in, @check_out, today),
+    today,
+    max_shift_days: @max_shift_days,
+    max_move_km: @max_move_km,
+    limit: @limit,
+  }
 }
 
 const search_names = format.names_of<Search, http.InQuery>()
@@ -83,17 +110,17 @@ data OfferView {
 data Results is Json { offers: List<OfferView> }
 
 fn search_stays(_: SignedIn<Text>, call: http.Request, query: Search) -> Results {
-  check_names(call)
-  today = dates.today()
-  request = Request {
-    party: Party { guests: query.guests, amenities: query.amenity },
-    stay: dates.stay(query.check_in, query.check_out, today),
-    today,
-    max_shift_days: query.max_shift_days,
-    max_move_km: query.max_move_km,
-    limit: query.limit,
+  // It searches all that was loaded, for what the traveler sent.
+  claim before search.best_offers(places, asked) {
+    query.asks_for(asked)
+      and dates.today returned asked.today
+      and any inventory.load(_, _, window) returned loaded {
+        window == asked.window() and loaded == places
+      }
   }
 
+  check_names(call)
+  request = query.request(dates.today())
   slots.run_when_free(
     "search",
     () => max_searches_at_once,
@@ -103,6 +130,15 @@ fn search_stays(_: SignedIn<Text>, call: http.Request, query: Search) -> Results
 }
 
 fn find_offers(call: http.Request, query: Search, request: Request) -> Results {
+  // The reply shows each offer that was found, in order, and nothing else.
+  claim if succeeds {
+    any search.best_offers(searched, asked) returned best {
+      asked == request
+        and result.offers.size == best.size
+        and every at, offer in best { result.offers[at].shows(offer, searched) }
+    }
+  }
+
   // The database's connection is given back before the search, which can take a while.
   places = db.snapshot(tx => load_candidates(edit tx, query, request))
   found = call.compute(() => search.best_offers(places, request))
@@ -133,7 +169,36 @@ fn load_candidates(edit tx: db.Tx, query: Search, request: Request) -> List<Plac
   inventory.load(edit tx, candidates, request.window())
 }
 
+spec fn StayView.shows(self, leg: Leg, places: [Place]) -> Bool {
+  @listing_id == leg.listing_id
+    and any place in places { place.id == @listing_id and place.name == @name }
+    and leg.span.has_dates(@check_in, @check_out)
+    and @nights_cents == leg.nights_cents
+    and @cleaning_fee_cents == leg.cleaning_fee_cents
+}
+
+spec fn OfferView.shows(self, offer: Offer, places: [Place]) -> Bool {
+  first = offer.quote.first
+  @total_cents == offer.quote.total_cents
+    and @shift_days == offer.shift_days
+    and @departure_percent == offer.rank.departure_percent
+    and if offer.quote.second is some(second) {
+      @kind == :split
+        and @move_meters == first.position.meters_to(second.position)
+        and @stays.size == 2
+        and @stays[0].shows(first, places)
+        and @stays[1].shows(second, places)
+    } else {
+      @kind == (if @shift_days == 0 { Kind.exact } else { Kind.shifted })
+        and @move_meters is none
+        and @stays.size == 1
+        and @stays[0].shows(first, places)
+    }
+}
+
 fn offer_view(offer: Offer, places: [Place]) -> OfferView {
+  claim result.shows(offer, places)
+
   move_meters =
     offer.quote.second.map(second => offer.quote.first.position.meters_to(second.position))
   OfferView {
@@ -147,6 +212,8 @@ fn offer_view(offer: Offer, places: [Place]) -> OfferView {
 }
 
 fn stay_view(leg: Leg, places: [Place]) -> StayView {
+  claim result.shows(leg, places)
+
   place = places.first_where(each => each.id == leg.listing_id)
     else panic("each leg is at one of the places")
   StayView {

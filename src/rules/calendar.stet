@@ -25,6 +25,9 @@ pub const nights_on_sale = 1095
 
 // Returns these nights, unless one is in the past or more than three years away.
 pub fn on_sale(start: Int, end: Int, today: Day) -> Span? {
+  claim (result is not none) == (today <= start < end <= today + 1095)
+  claim if result is some(span) { span.start == start and span.end == end }
+
   if not (today <= start < end <= today + nights_on_sale) { return none }
   Span { start, end }
 }

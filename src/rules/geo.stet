@@ -27,10 +27,22 @@ fn coordinate(share_of_radius: F64) -> Coordinate {
 }
 
 // The distance is a straight line, which over 100 km is a meter shorter than the way over ground.
-pub fn Position.meters_to(self, other: Position) -> Int { @squared_meters_to(other).isqrt() }
+pub fn Position.meters_to(self, other: Position) -> Int {
+  claim result >= 0
+    and result * result <= squared_distance(self, other) < (result + 1) * (result + 1)
+
+  @squared_meters_to(other).isqrt()
+}
 
 pub fn Position.is_within(self, other: Position, meters: Int) -> Bool {
+  claim result == (squared_distance(self, other) <= meters * meters)
+
   @squared_meters_to(other) <= meters * meters
+}
+
+// The distance, as the claims state it.
+pub spec fn squared_distance(a: Position, b: Position) -> Int {
+  (a.x - b.x) * (a.x - b.x) + (a.y - b.y) * (a.y - b.y) + (a.z - b.z) * (a.z - b.z)
 }
 
 fn Position.squared_meters_to(self, other: Position) -> Int {
