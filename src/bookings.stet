@@ -13,9 +13,9 @@ import server/verbs { Verbs }
 import ./access { Bookings }
 import ./dates
 import ./inventory
-import ./rules/calendar { Refusal }
-import ./rules/quotes { Leg, Party, Quote, SplitRefusal }
-import ./rules/units { Amenities, GuestCount }
+import ./orders { Order, Visit }
+import ./rules/calendar { Day, Span }
+import ./rules/quotes { Place, Quote }
 
 pub fn add_routes(edit router: http.Router<Text>) {
   router.change("POST /bookings", book)
@@ -26,17 +26,6 @@ pub fn add_routes(edit router: http.Router<Text>) {
 }
 
 const max_upcoming_bookings = 100
-
-data WantedStay { listing_id: Int, check_in: Date, check_out: Date }
-type WantedStays = List<WantedStay> where 1 <= it.size <= 2, "must have one stay or two"
-
-// `total_cents` is the total that the traveler was quoted, and agrees to.
-data NewBooking is Json {
-  guests: GuestCount,
-  amenities: Amenities = [],
-  stays: WantedStays,
-  total_cents: Int,
-}
 
 data Booking is Json, Row {
   id: Id<Bookings>,
@@ -59,14 +48,54 @@ data BookingView is Json { booking: format.Flat<Booking>, stays: List<Stay> }
 // ## Booking
 
 // This is one transaction, so a failure at any point leaves both halves free.
-fn book(traveler: SignedIn<Text>, edit tx: Tx, new: NewBooking) -> Created<BookingView> {
-  claim before save(_, _, _, saved) { saved.total_cents == new.total_cents }
-
-  quote = quote_again(edit tx, Party { guests: new.guests, amenities: new.amenities }, new.stays)
-  if quote.total_cents != new.total_cents {
-    fail error.conflict("The total is now {quote.total_cents}.", code: "price_changed")
+fn book(traveler: SignedIn<Text>, edit tx: Tx, order: Order) -> Created<BookingView> {
+  // What's saved keeps every rule, and has the party, listings, dates and total that were sent.
+  claim before save(_, owner, guests, saved) {
+    owner.id == traveler.id
+      and guests == order.guests
+      and any load_visits(_, _, _) returned visits {
+        order.is_loaded_as(visits)
+          and order.keeps_rules(visits)
+          and order.is_quoted_as(saved, visits)
+      }
   }
 
+  // An order that keeps every rule is saved, once, unless the quota or the database stops it.
+  claim if fails {
+    load_visits failed _
+      or check_quota failed _
+      or save failed _
+      or any load_visits(_, _, _) returned visits {
+        order.is_loaded_as(visits) and not order.keeps_rules(visits)
+      }
+  }
+
+  claim if succeeds { save.calls.size == 1 and save never failed }
+
+  quote = order.quote(load_visits(edit tx, order, dates.today()))
+  check_quota(edit tx, traveler)
+  Created(save(edit tx, traveler, order.guests, quote))
+}
+
+fn load_visits(edit tx: Tx, order: Order, today: Day) -> List<Visit> {
+  claim if succeeds { order.is_loaded_as(result) and order.is_on_sale(today) }
+  claim if fails and order.is_on_sale(today) { load_listed failed _ }
+
+  var visits = List<Visit>()
+  for wanted in order.stays {
+    span = dates.stay(wanted.check_in, wanted.check_out, today)
+    visits.push(Visit { place: load_listed(edit tx, wanted.listing_id, span), span })
+  }
+
+  visits
+}
+
+fn load_listed(edit tx: Tx, id: Int, span: Span) -> Place {
+  places = inventory.load(edit tx, access.listed().where("id = {id}"), span)
+  places.first_where(place => place.id == id) else fail error.not_found("There's no listing {id}.")
+}
+
+fn check_quota(edit tx: Tx, traveler: SignedIn<Text>) {
   upcoming = row.required(tx.one<Int>("""
     select count(*) from {access.own_bookings(traveler)}
     where check_out > {Date.from_day_number(dates.today())}
@@ -77,53 +106,6 @@ fn book(traveler: SignedIn<Text>, edit tx: Tx, new: NewBooking) -> Created<Booki
       code: "too_many_bookings",
     )
   }
-
-  Created(save(edit tx, traveler, new.guests, quote))
-}
-
-// A search holds nothing, so every rule is tested again, on the calendars as they are now.
-fn quote_again(edit tx: Tx, party: Party, stays: WantedStays) -> Quote {
-  first = quote_leg(edit tx, party, stays[0])
-  second = quote_leg(edit tx, party, stays.get(1) else return quotes.whole(first))
-  if quotes.split_refusal(first, second) is some(refusal) { fail split_error(refusal) }
-
-  quote = quotes.split(first, second)
-  dates.check_length(quote.span())
-  quote
-}
-
-fn quote_leg(edit tx: Tx, party: Party, wanted: WantedStay) -> Leg {
-  stay = dates.stay(wanted.check_in, wanted.check_out, dates.today())
-  places = inventory.load(edit tx, access.listed().where("id = {wanted.listing_id}"), stay)
-  place = places.first() else fail error.not_found("There's no listing {wanted.listing_id}.")
-  if not place.suits(party) {
-    fail error.conflict("Listing {place.id} lacks the beds or an amenity.", code: "unsuitable")
-  }
-
-  if place.calendar.refusal(stay) is some(refusal) { fail calendar_error(place.id, refusal) }
-  place.leg(party, stay)
-}
-
-fn calendar_error(listing_id: Int, refusal: Refusal) -> error.Error {
-  reason: error.Sentence = match refusal {
-    :booked => "Listing {listing_id} is booked on one of those nights."
-    :cleaning => "Listing {listing_id} needs more time for cleaning between guests."
-    :closed => "Listing {listing_id} is closed on one of those nights."
-    :no_arrival => "Listing {listing_id} takes no arrivals on that day."
-    :too_short => "Listing {listing_id} has a longer minimum stay."
-  }
-
-  error.conflict(reason, code: "{refusal}")
-}
-
-fn split_error(refusal: SplitRefusal) -> error.Error {
-  reason: error.Sentence = match refusal {
-    :not_consecutive => "The second stay has to begin on the day that the first ends."
-    :same_listing => "The two stays have to be at different listings."
-    :too_far => "The two listings have to be within {quotes.max_move_km} km of each other."
-  }
-
-  error.bad_request(reason, code: "{refusal}")
 }
 
 fn save(edit tx: Tx, traveler: SignedIn<Text>, guests: Int, quote: Quote) -> BookingView {
@@ -145,7 +127,7 @@ fn save(edit tx: Tx, traveler: SignedIn<Text>, guests: Int, quote: Quote) -> Boo
           {leg.nights_cents}, {leg.cleaning_fee_cents})
         on conflict do nothing returning *
         """)
-        else fail calendar_error(leg.listing_id, :booked)
+        else fail orders.calendar_error(leg.listing_id, :booked)
     )
   }
 

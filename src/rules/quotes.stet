@@ -25,6 +25,19 @@ pub fn Place.suits(self, party: Party) -> Bool {
   party.guests <= @max_guests and party.amenities.all(wanted => @amenities.has(wanted))
 }
 
+pub spec fn Place.takes(self, party: Party, stay: Span) -> Bool {
+  @suits(party) and @calendar.allows(stay)
+}
+
+// Every night's price, and the cleaning fee.
+pub spec fn Place.total(self, stay: Span) -> Int {
+  require @calendar.covers(stay)
+
+  first_day = @calendar.first_day
+  @calendar.nights[stay.start - first_day..stay.end - first_day].sum(night => night.cents)
+    + @cleaning_fee_cents
+}
+
 pub spec fn Party.is_suited_by(self, places: [Place]) -> Bool {
   every place in places { place.suits(self) }
 }
