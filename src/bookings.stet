@@ -15,7 +15,7 @@ import ./dates
 import ./inventory
 import ./orders { Order, Visit }
 import ./rules/calendar { Day, Span }
-import ./rules/quotes { Place, Quote }
+import ./rules/quotes { Leg, Place, Quote }
 
 pub fn add_routes(edit router: http.Router<Text>) {
   router.change("POST /bookings", book)
@@ -108,30 +108,81 @@ fn check_quota(edit tx: Tx, traveler: SignedIn<Text>) {
   }
 }
 
+spec fn Stay.records(self, leg: Leg) -> Bool {
+  @listing_id == leg.listing_id
+    and leg.span.has_dates(@check_in, @check_out)
+    and @nights_cents == leg.nights_cents
+    and @cleaning_fee_cents == leg.cleaning_fee_cents
+}
+
+spec fn was_inserted(leg: Leg) -> Bool {
+  any insert_stay(_, _, _, stay) returned _ { stay.records(leg) }
+}
+
 fn save(edit tx: Tx, traveler: SignedIn<Text>, guests: Int, quote: Quote) -> BookingView {
+  claim before insert_booking(_, owner, new) {
+    owner.id == traveler.id
+      and new.guests == guests
+      and new.total_cents == quote.total_cents
+      and quote.span().has_dates(new.check_in, new.check_out)
+  }
+
+  claim before insert_stay(_, _, id, stay) {
+    last insert_booking returned booking
+      and booking.id == id
+      and (stay.records(quote.first) or (quote.second is some(second) and stay.records(second)))
+  }
+
+  // It can't succeed with one half, and a failure undoes the transaction.
+  claim if succeeds {
+    was_inserted(quote.first) and was_inserted(quote.second else quote.first)
+  }
+
   trip = quote.span()
-  booking = row.required(tx.execute_one<Booking>("""
-    insert into {access.own_bookings(traveler)} (guests, check_in, check_out, total_cents)
-    values ({guests}, {trip.start_date()}, {trip.end_date()}, {quote.total_cents})
-    returning *
-    """))
+  booking = insert_booking(edit tx, traveler, NewBooking {
+    guests,
+    check_in: trip.start_date(),
+    check_out: trip.end_date(),
+    total_cents: quote.total_cents,
+  })
 
   // Listings are taken in one order, so that two split stays can't wait for each other.
+  legs = quote.legs().sorted_by(leg => leg.listing_id)
   var stays = List<Stay>()
-  for leg in quote.legs().sorted_by(leg => leg.listing_id) {
-    stays.push(
-      tx.execute_one<Stay>("""
-        insert into {access.own_stays(traveler)}
-          (booking_id, listing_id, check_in, check_out, nights_cents, cleaning_fee_cents)
-        values ({booking.id}, {leg.listing_id}, {leg.span.start_date()}, {leg.span.end_date()},
-          {leg.nights_cents}, {leg.cleaning_fee_cents})
-        on conflict do nothing returning *
-        """)
-        else fail orders.calendar_error(leg.listing_id, :booked)
-    )
+  for at, leg in legs {
+    invariant every done in 0..at { was_inserted(legs[done]) }
+
+    stays.push(insert_stay(edit tx, traveler, booking.id, Stay {
+      listing_id: leg.listing_id,
+      check_in: leg.span.start_date(),
+      check_out: leg.span.end_date(),
+      nights_cents: leg.nights_cents,
+      cleaning_fee_cents: leg.cleaning_fee_cents,
+    }))
   }
 
   BookingView { booking: format.Flat(booking), stays: stays.sorted_by(stay => stay.check_in) }
+}
+
+data NewBooking { guests: Int, check_in: Date, check_out: Date, total_cents: Int }
+
+fn insert_booking(edit tx: Tx, traveler: SignedIn<Text>, new: NewBooking) -> Booking {
+  row.required(tx.execute_one<Booking>("""
+    insert into {access.own_bookings(traveler)} (guests, check_in, check_out, total_cents)
+    values ({new.guests}, {new.check_in}, {new.check_out}, {new.total_cents})
+    returning *
+    """))
+}
+
+fn insert_stay(edit tx: Tx, traveler: SignedIn<Text>, id: Id<Bookings>, stay: Stay) -> Stay {
+  tx.execute_one<Stay>("""
+    insert into {access.own_stays(traveler)}
+      (booking_id, listing_id, check_in, check_out, nights_cents, cleaning_fee_cents)
+    values ({id}, {stay.listing_id}, {stay.check_in}, {stay.check_out},
+      {stay.nights_cents}, {stay.cleaning_fee_cents})
+    on conflict do nothing returning *
+    """)
+    else fail orders.calendar_error(stay.listing_id, :booked)
 }
 
 // ## Looking and canceling

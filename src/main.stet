@@ -17,6 +17,17 @@ import ./database
 import ./listings
 import ./searches
 
+// A new route can't get round the claims on `book`, unless it's added here.
+claim never uses Db.write except [
+  accounts.add_account,
+  accounts.replace_token,
+  bookings.book,
+  bookings.cancel,
+  calendars.change_calendar,
+  listings.add_listing,
+  listings.change_listing,
+]
+
 fn add_routes(edit router: http.Router<Text>) {
   accounts.add_routes(edit router)
   listings.add_routes(edit router)
