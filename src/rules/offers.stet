@@ -47,6 +47,13 @@ pub data Rank is Ordered {
 pub type Offer { pub readonly quote: Quote, pub readonly shift_days: Int, pub readonly rank: Rank }
   claim @rank.departure_percent >= 0
   claim @rank.score == @quote.total_cents * (100 + @rank.departure_percent)
+  claim @rank.listing_ids == (@quote.first.listing_id, (@quote.second else @quote.first).listing_id)
+  claim @rank.departure_percent
+    == if @quote.second is some(second) {
+      10 + @quote.first.position.meters_to(second.position) / 1000
+    } else {
+      5 * max(@shift_days, -@shift_days)
+    }
 
 pub fn whole(leg: Leg, shift_days: Int) -> Offer {
   quote = quotes.whole(leg)

@@ -87,7 +87,11 @@ pub fn legs_at(places: [Place], party: Party, stay: Span) -> List<Leg> {
     leg.span == stay and any place in places { leg.is_at(place, party) }
   }
 
-  claim if any place in places { place.calendar.allows(stay) } { result.size > 0 }
+  claim every place in places {
+    if place.calendar.allows(stay) {
+      any leg in result { leg.is_at(place, party) }
+    }
+  }
 
   var legs = List<Leg>()
   for place in places {
@@ -125,7 +129,7 @@ pub type Quote {
   claim if @second is some(second) {
     @first.span.end == second.span.start
       and @first.listing_id != second.listing_id
-      and @first.position.is_within(second.position, 25_000)
+      and geo.squared_distance(@first.position, second.position) <= 25_000 * 25_000
       and @total_cents
         == @first.nights_cents
           + @first.cleaning_fee_cents

@@ -1,8 +1,9 @@
 // Finds the best offers for a request, among the places in its area.
-import ./calendar
+import ./calendar { Span }
 import ./offers { Offer, Request }
 import ./quotes { Place }
 import ./splits
+import ./trips { Trip }
 
 // Each place's calendar has to cover the request's window.
 pub fn best_offers(places: [Place], request: Request) -> List<Offer> {
@@ -12,6 +13,17 @@ pub fn best_offers(places: [Place], request: Request) -> List<Offer> {
   // If any place takes the stay as it was asked for, there are offers, and none is an alternative.
   claim if any place in places { request.fits(place) } {
     result.size > 0 and every offer in result { offer.is_exact() }
+  }
+
+  // A stay at one place is only left out for lack of room, or if it's shifted and another fits.
+  claim result.size <= request.limit
+  claim every place in places {
+    every stay: Span {
+      if trips.can_stay(request, place, stay)
+          and (stay == request.stay or not any other in places { request.fits(other) }) {
+        trips.whole(request, place, stay).is_settled_by(result, request.limit)
+      }
+    }
   }
 
   // No offer comes after one that costs more and is at least as far from the request.
@@ -34,11 +46,20 @@ pub fn best_offers(places: [Place], request: Request) -> List<Offer> {
 fn best_of(take found: List<Offer>, limit: Size) -> List<Offer> {
   claim result.size == min((old found).size, limit)
   claim every offer in result { (old found).has(offer) }
-  claim every later in 0..result.size {
-    every earlier in 0..later { result[earlier].rank.score <= result[later].rank.score }
+  claim trips.is_best_first(result)
+  claim every trip: Trip {
+    if trip.is_settled_by(old found, limit) { trip.is_settled_by(result, limit) }
   }
 
   found.sort_by(offer => offer.rank)
+  prove every trip: Trip {
+    if trip.is_settled_by(old found, limit) {
+      trip.is_settled_by(found[..min(found.size, limit)], limit)
+    }
+  } by {
+    trips.truncating_settles(found, limit, trip)
+  }
+
   found.truncate(limit)
   found
 }
@@ -57,17 +78,39 @@ fn whole_stays(places: [Place], request: Request, shift_days: Int) -> List<Offer
     result.size > 0
   }
 
+  claim every place in places {
+    every stay: Span {
+      if trips.can_stay(request, place, stay) and stay.start == request.stay.start + shift_days {
+        trips.whole(request, place, stay).is_in(result)
+      }
+    }
+  }
+
   (start, end) = (request.stay.start + shift_days, request.stay.end + shift_days)
   stay = calendar.on_sale(start, end, request.today) else return []
   quotes.legs_at(places, request.party, stay).map(leg => offers.whole(leg, shift_days))
 }
 
+spec fn has_shifts_under(found: [Offer], places: [Place], request: Request, days: Int) -> Bool {
+  every place in places {
+    every stay: Span {
+      shift_days = stay.start - request.stay.start
+      if trips.can_stay(request, place, stay) and shift_days != 0 and -days < shift_days < days {
+        trips.whole(request, place, stay).is_in(found)
+      }
+    }
+  }
+}
+
 fn shifted_stays(places: [Place], request: Request) -> List<Offer> {
   proved require request.party.is_suited_by(places)
   claim every offer in result { offer.answers(request, places) }
+  claim has_shifts_under(result, places, request, request.max_shift_days + 1)
 
   var found = List<Offer>()
   for days in 1..request.max_shift_days + 1 {
+    invariant has_shifts_under(found, places, request, days)
+
     found += whole_stays(places, request, -days)
     found += whole_stays(places, request, days)
   }

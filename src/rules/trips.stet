@@ -1,0 +1,63 @@
+// The trips that a search could offer. Only claims use these, to say that it misses none.
+import ./calendar { Span }
+import ./offers { Offer, Request }
+import ./quotes { Place }
+
+// A trip at one place has its id twice. `score` is the total, marked up as README.md says.
+pub spec data Trip { first_id: Int, last_id: Int, shift_days: Int, score: Int }
+
+// The place takes the whole trip on these dates, which are near enough to the ones asked for.
+pub spec fn can_stay(request: Request, place: Place, stay: Span) -> Bool {
+  stay.end - stay.start == request.stay.end - request.stay.start
+    and -request.max_shift_days <= stay.start - request.stay.start <= request.max_shift_days
+    and request.today <= stay.start
+    and stay.end <= request.today + 1095
+    and place.takes(request.party, stay)
+}
+
+pub spec fn whole(request: Request, place: Place, stay: Span) -> Trip {
+  require can_stay(request, place, stay)
+
+  shift_days = stay.start - request.stay.start
+  score = place.total(stay) * (100 + 5 * max(shift_days, -shift_days))
+  Trip { first_id: place.id, last_id: place.id, shift_days, score }
+}
+
+// The offer is this trip, or else the same two places with a day to move that's no worse.
+pub spec fn Trip.is_offered_as(self, offer: Offer) -> Bool {
+  offer.rank.listing_ids.0 == @first_id
+    and offer.rank.listing_ids.1 == @last_id
+    and offer.shift_days == @shift_days
+    and offer.rank.score <= @score
+}
+
+pub spec fn Trip.is_in(self, found: [Offer]) -> Bool {
+  any offer in found { @is_offered_as(offer) }
+}
+
+// The trip is offered, or there's no room for it, since `limit` offers are at least as good.
+pub spec fn Trip.is_settled_by(self, found: [Offer], limit: Int) -> Bool {
+  @is_in(found) or found.count(offer => offer.rank.score <= @score) >= limit
+}
+
+pub spec fn is_best_first(found: [Offer]) -> Bool {
+  every later in 0..found.size {
+    every earlier in 0..later { found[earlier].rank.score <= found[later].rank.score }
+  }
+}
+
+// Dropping the offers that are past the limit leaves a trip settled.
+pub proof fn truncating_settles(found: [Offer], limit: Int, trip: Trip) {
+  require is_best_first(found), limit >= 0, trip.is_settled_by(found, limit)
+  claim trip.is_settled_by(found[..min(found.size, limit)], limit)
+
+  if found.size > limit {
+    if found[limit].rank.score <= trip.score {
+      prove every offer in found[..limit] { offer.rank.score <= trip.score }
+      prove found[..limit].count(offer => offer.rank.score <= trip.score) == limit
+    } else {
+      prove every offer in found[limit..] { offer.rank.score > trip.score }
+      prove found[limit..].count(offer => offer.rank.score <= trip.score) == 0
+    }
+  }
+}
