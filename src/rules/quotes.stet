@@ -50,6 +50,7 @@ pub type Leg {
   pub readonly nights_cents: Int,
   pub readonly cleaning_fee_cents: FeeCents,
 }
+  claim @nights_cents >= 0
 
 pub fn Leg.total_cents(self) -> Int { @nights_cents + @cleaning_fee_cents }
 

@@ -26,6 +26,20 @@ pub fn best_offers(places: [Place], request: Request) -> List<Offer> {
     }
   }
 
+  // If nothing fits, the same goes for a split stay, on any day that the move could be.
+  claim if not any place in places { request.fits(place) } {
+    splits.settles_moves_before(result, places, request, request.stay.end)
+  }
+
+  // A traveler is never told that there's nothing, when a shifted or a split stay would do.
+  claim if result.is_empty() {
+    every place in places {
+      every stay: Span { not trips.can_stay(request, place, stay) } and every second in places {
+        every move_day: Int { not trips.can_split(request, place, second, move_day) }
+      }
+    }
+  }
+
   // No offer comes after one that costs more and is at least as far from the request.
   claim every later in 0..result.size {
     every earlier in 0..later {

@@ -1,8 +1,12 @@
 // Finds the best ways to split a stay between two nearby places. There can be millions of pairs, so
 // this tries cheap halves first, and stops where no dearer half could make the list.
+part proofs/splits
+
 import ./calendar { Span }
+import ./geo
 import ./offers { Offer, Rank, Request }
 import ./quotes { Leg, Party, Place }
+import ./trips { Trip }
 
 // Returns at most `request.limit` offers, best first. Two places are offered once in each order,
 // with the day of the move that ranks best.
@@ -10,21 +14,60 @@ pub fn best_splits(places: [Place], request: Request) -> List<Offer> {
   proved require request.party.is_suited_by(places)
   require request.is_on_sale()
   claim every offer in result { offer.answers(request, places) }
+  claim settles_moves_before(result, places, request, request.stay.end)
 
   var best = List<Offer>()
   for move_day in request.stay.start + 1..request.stay.end {
+    invariant is_shortlist(best, request.limit)
+    invariant every offer in best { offer.answers(request, places) }
+    invariant settles_moves_before(best, places, request, move_day)
+
     firsts =
       cheapest_first(places, request.party, Span { start: request.stay.start, end: move_day })
     seconds = cheapest_first(places, request.party, Span { start: move_day, end: request.stay.end })
-    for first in firsts { try_partners(edit best, first, seconds, request) }
+    spec before = best
+    for at, first in firsts {
+      invariant is_shortlist(best, request.limit) and stays_settled(before, best, request.limit)
+      invariant every offer in best { offer.answers(request, places) }
+      invariant every i in 0..at {
+        every second in seconds { is_done(best, firsts[i], second, request) }
+      }
+
+      try_partners(edit best, first, seconds, request)
+    }
+
+    proof day_is_settled(before, best, places, request, move_day, firsts, seconds)
   }
 
   best
 }
 
+pub spec fn settles_moves_before(
+  found: [Offer],
+  places: [Place],
+  request: Request,
+  day: Int,
+) -> Bool {
+  every first in places {
+    every second in places {
+      every move_day in request.stay.start..day {
+        if trips.can_split(request, first, second, move_day) {
+          trips.split(request, first, second, move_day).is_settled_by(found, request.limit)
+        }
+      }
+    }
+  }
+}
+
 // Ties are in order of id, as they are in a Rank, which `try_partners` relies on to stop early.
 fn cheapest_first(places: [Place], party: Party, stay: Span) -> List<Leg> {
   proved require party.is_suited_by(places)
+  claim is_cheapest_first(result)
+  claim every leg in result {
+    leg.span == stay and any place in places { leg.is_at(place, party) }
+  }
+
+  claim has_every_leg(result, places, party, stay)
 
   quotes.legs_at(places, party, stay).sorted_by(leg => (leg.total_cents(), leg.listing_id))
 }
@@ -32,13 +75,35 @@ fn cheapest_first(places: [Place], party: Party, stay: Span) -> List<Leg> {
 // Each of `seconds` costs at least as much as the one before, so it has to be at least as near to
 // make the list. `reach_km` is the longest move that still could, in whole kilometers.
 fn try_partners(edit best: List<Offer>, first: Leg, seconds: [Leg], request: Request) {
+  proved require is_shortlist(best, request.limit) and is_cheapest_first(seconds)
+  claim is_shortlist(best, request.limit) and stays_settled(old best, best, request.limit)
+  claim every second in seconds { is_done(best, first, second, request) }
+  claim only_adds_partners(old best, best, first, seconds, request)
+
   cheap_enough = seconds.partition_point(
     second => has_room(best, offers.split_rank(first, second, 0), request.limit)
   )
   var reach_km: Int = request.max_move_km
-  for second in seconds[..cheap_enough] {
+  prove every second in seconds {
+    if trips.is_near(request, first.position, second.position) {
+      move_km(first, second) <= reach_km
+    }
+  }
+
+  proof dearer_partners_lose(best, request.limit, first, seconds, cheap_enough, 0)
+  for at, second in seconds[..cheap_enough] {
+    invariant is_shortlist(best, request.limit) and stays_settled(old best, best, request.limit)
+    invariant only_adds_partners(old best, best, first, seconds, request)
+    invariant 0 <= reach_km <= 25
+    invariant are_done_except(best, first, seconds, request, at, cheap_enough, reach_km)
+
+    proof out_of_reach(first, second, reach_km)
     if not first.position.is_within(second.position, (reach_km + 1) * 1000) { continue }
     while not has_room(best, offers.split_rank(first, second, reach_km), request.limit) {
+      invariant 0 <= reach_km <= 25
+      invariant are_done_except(best, first, seconds, request, at, cheap_enough, reach_km)
+
+      proof dearer_partners_lose(best, request.limit, first, seconds, at, reach_km)
       if reach_km == 0 { return }
       reach_km -= 1
     }
@@ -56,12 +121,60 @@ fn has_room(best: [Offer], rank: Rank, limit: Int) -> Bool {
 
 // Adds the offer in its place, unless the same pair is there already with a better day to move.
 fn keep(edit best: List<Offer>, take offer: Offer, limit: Size) {
+  proved require is_shortlist(best, limit) and offer.quote.second is not none
+  claim is_shortlist(best, limit)
+  claim every kept in best { (old best).has(kept) or kept == old offer }
+  claim every trip: Trip {
+    if trip.is_settled_by(old best, limit) or trip.is_offered_as(old offer) {
+      trip.is_settled_by(best, limit)
+    }
+  }
+
+  prove every trip: Trip {
+    if is_full_at(best, limit, trip.score) { trip.is_settled_by(best, limit) }
+  } by {
+    full_list_settles(best, limit, trip)
+  }
+
   if not has_room(best, offer.rank, limit) { return }
   if best.find_where(kept => kept.rank.listing_ids == offer.rank.listing_ids) is some(at) {
     if best[at].rank < offer.rank { return }
     _ = best.remove(at)
   }
 
+  prove every trip: Trip {
+    if trip.is_in(old best) { trip.is_in(best) or trip.is_offered_as(offer) }
+  }
+
+  prove every trip: Trip {
+    (old best).count(kept => kept.rank.score <= trip.score)
+      <= best.count(kept => kept.rank.score <= trip.score)
+        + if offer.rank.score <= trip.score { 1 } else { 0 }
+  }
+
+  spec others = best
   best.insert(best.partition_point(kept => kept.rank < offer.rank), offer)
+  prove trips.is_best_first(best)
+  prove every trip: Trip {
+    if trip.is_in(others) or trip.is_offered_as(old offer) { trip.is_in(best) }
+  }
+
+  prove every trip: Trip {
+    (old best).count(kept => kept.rank.score <= trip.score)
+      <= best.count(kept => kept.rank.score <= trip.score)
+  }
+
+  prove every trip: Trip {
+    if trip.is_settled_by(old best, limit) or trip.is_offered_as(old offer) {
+      trip.is_settled_by(best, limit)
+    }
+  }
+
+  prove every trip: Trip {
+    if trip.is_settled_by(best, limit) { trip.is_settled_by(best[..min(best.size, limit)], limit) }
+  } by {
+    trips.truncating_settles(best, limit, trip)
+  }
+
   best.truncate(limit)
 }

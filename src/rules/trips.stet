@@ -1,5 +1,6 @@
 // The trips that a search could offer. Only claims use these, to say that it misses none.
 import ./calendar { Span }
+import ./geo { Position }
 import ./offers { Offer, Request }
 import ./quotes { Place }
 
@@ -22,6 +23,30 @@ pub spec fn whole(request: Request, place: Place, stay: Span) -> Trip {
   score = place.total(stay) * (100 + 5 * max(shift_days, -shift_days))
   Trip { first_id: place.id, last_id: place.id, shift_days, score }
 }
+
+// These two nearby places take the nights before `move_day`, and the nights from then on.
+pub spec fn can_split(request: Request, first: Place, second: Place, move_day: Int) -> Bool {
+  request.stay.start < move_day < request.stay.end
+    and first.id != second.id
+    and is_near(request, first.position, second.position)
+    and first.takes(request.party, Span { start: request.stay.start, end: move_day })
+    and second.takes(request.party, Span { start: move_day, end: request.stay.end })
+}
+
+pub spec fn is_near(request: Request, a: Position, b: Position) -> Bool {
+  geo.squared_distance(a, b) <= (request.max_move_km * 1000) * (request.max_move_km * 1000)
+}
+
+pub spec fn split(request: Request, first: Place, second: Place, move_day: Int) -> Trip {
+  require can_split(request, first, second, move_day)
+
+  total = first.total(Span { start: request.stay.start, end: move_day })
+    + second.total(Span { start: move_day, end: request.stay.end })
+  score = split_score(total, first.position.meters_to(second.position) / 1000)
+  Trip { first_id: first.id, last_id: second.id, shift_days: 0, score }
+}
+
+pub spec fn split_score(total: Int, move_km: Int) -> Int { total * (110 + move_km) }
 
 // The offer is this trip, or else the same two places with a day to move that's no worse.
 pub spec fn Trip.is_offered_as(self, offer: Offer) -> Bool {

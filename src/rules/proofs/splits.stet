@@ -1,0 +1,172 @@
+// Why the search for splits loses nothing by stopping early.
+part of splits
+
+spec fn is_shortlist(best: [Offer], limit: Int) -> Bool {
+  1 <= limit and best.size <= limit and trips.is_best_first(best)
+}
+
+spec fn total(leg: Leg) -> Int { leg.nights_cents + leg.cleaning_fee_cents }
+
+spec fn is_cheapest_first(legs: [Leg]) -> Bool {
+  every later in 0..legs.size {
+    every earlier in 0..later { total(legs[earlier]) <= total(legs[later]) }
+  }
+}
+
+spec fn move_km(first: Leg, second: Leg) -> Int { first.position.meters_to(second.position) / 1000 }
+
+spec fn trip_of(first: Leg, second: Leg) -> Trip {
+  score = trips.split_score(total(first) + total(second), move_km(first, second))
+  Trip { first_id: first.listing_id, last_id: second.listing_id, shift_days: 0, score }
+}
+
+// These two halves make no trip, or one that's settled.
+spec fn is_done(best: [Offer], first: Leg, second: Leg, request: Request) -> Bool {
+  first.span.end != second.span.start
+    or first.listing_id == second.listing_id
+    or not trips.is_near(request, first.position, second.position)
+    or trip_of(first, second).is_settled_by(best, request.limit)
+}
+
+spec fn stays_settled(before: [Offer], after: [Offer], limit: Int) -> Bool {
+  every trip: Trip {
+    if trip.is_settled_by(before, limit) { trip.is_settled_by(after, limit) }
+  }
+}
+
+spec fn is_full_at(best: [Offer], limit: Int, score: Int) -> Bool {
+  is_shortlist(best, limit) and best.size == limit and best[limit - 1].rank.score <= score
+}
+
+proof fn full_list_settles(best: [Offer], limit: Int, trip: Trip) {
+  require is_full_at(best, limit, trip.score)
+  claim trip.is_settled_by(best, limit)
+
+  prove every offer in best { offer.rank.score <= trip.score }
+}
+
+// If there's no room for one partner at `km`, there's none for a dearer one that's no nearer.
+proof fn dearer_partners_lose(
+  best: [Offer],
+  limit: Int,
+  first: Leg,
+  seconds: [Leg],
+  at: Int,
+  km: Int,
+) {
+  require is_cheapest_first(seconds), 0 <= at <= seconds.size, km >= 0
+  require at == seconds.size
+    or is_full_at(best, limit, trips.split_score(total(first) + total(seconds[at]), km))
+  claim every i in at..seconds.size {
+    if move_km(first, seconds[i]) >= km { trip_of(first, seconds[i]).is_settled_by(best, limit) }
+  } by {
+    score_grows(
+      total(first) + total(seconds[at]),
+      km,
+      total(first) + total(seconds[i]),
+      move_km(first, seconds[i]),
+    )
+    full_list_settles(best, limit, trip_of(first, seconds[i]))
+  }
+}
+
+proof fn score_grows(cents: Int, km: Int, more_cents: Int, more_km: Int) {
+  require 0 <= cents <= more_cents, 0 <= km <= more_km
+  claim trips.split_score(cents, km) <= trips.split_score(more_cents, more_km)
+}
+
+proof fn out_of_reach(first: Leg, second: Leg, km: Int) {
+  require 0 <= km <= 25
+  claim if geo.squared_distance(first.position, second.position)
+      > ((km + 1) * 1000) * ((km + 1) * 1000) {
+    move_km(first, second) > km
+  }
+}
+
+// The only partners that are left to try are from `start` up to `end`, and within `reach_km`.
+spec fn are_done_except(
+  best: [Offer],
+  first: Leg,
+  seconds: [Leg],
+  request: Request,
+  start: Int,
+  end: Int,
+  reach_km: Int,
+) -> Bool {
+  every i, second in seconds {
+    (start <= i < end and move_km(first, second) <= reach_km)
+      or is_done(best, first, second, request)
+  }
+}
+
+spec fn only_adds_partners(
+  before: [Offer],
+  after: [Offer],
+  first: Leg,
+  seconds: [Leg],
+  request: Request,
+) -> Bool {
+  every offer in after {
+    before.has(offer)
+      or (offer.shift_days == 0
+        and offer.quote.first == first
+        and offer.quote.second is some(second)
+        and seconds.has(second)
+        and trips.is_near(request, first.position, second.position))
+  }
+}
+
+spec fn has_every_leg(legs: [Leg], places: [Place], party: Party, stay: Span) -> Bool {
+  every place in places {
+    if place.takes(party, stay) {
+      any leg in legs { leg.span == stay and leg.is_at(place, party) }
+    }
+  }
+}
+
+// Once every pair of halves for one day is done, so is every pair of places.
+proof fn day_is_settled(
+  before: [Offer],
+  after: [Offer],
+  places: [Place],
+  request: Request,
+  move_day: Int,
+  firsts: [Leg],
+  seconds: [Leg],
+) {
+  require request.stay.start < move_day < request.stay.end
+  require settles_moves_before(before, places, request, move_day)
+  require stays_settled(before, after, request.limit)
+  require has_every_leg(firsts, places, request.party, Span {
+    start: request.stay.start,
+    end: move_day,
+  })
+
+  require has_every_leg(seconds, places, request.party, Span {
+    start: move_day,
+    end: request.stay.end,
+  })
+
+  require every first in firsts {
+    every second in seconds { is_done(after, first, second, request) }
+  }
+
+  claim settles_moves_before(after, places, request, move_day + 1)
+
+  early = Span { start: request.stay.start, end: move_day }
+  late = Span { start: move_day, end: request.stay.end }
+  prove every a in places {
+    every b in places {
+      if trips.can_split(request, a, b, move_day) {
+        trips.split(request, a, b, move_day).is_settled_by(after, request.limit)
+      }
+    }
+  } by {
+    if firsts.first_where(leg => leg.span == early and leg.is_at(a, request.party)) is some(first)
+        and seconds.first_where(leg => leg.span == late and leg.is_at(b, request.party))
+          is some(second) {
+      prove trips.split(request, a, b, move_day) == trip_of(first, second)
+      prove is_done(after, first, second, request)
+    }
+  }
+}
