@@ -42,6 +42,12 @@ pub spec fn Party.is_suited_by(self, places: [Place]) -> Bool {
   every place in places { place.suits(self) }
 }
 
+pub spec fn have_distinct_ids(places: [Place]) -> Bool {
+  every later in 0..places.size {
+    every earlier in 0..later { places[earlier].id != places[later].id }
+  }
+}
+
 // A stay at one place, which is all of a trip or one half of it.
 pub type Leg {
   pub readonly listing_id: Int,
@@ -80,6 +86,12 @@ pub fn Place.leg(self, party: Party, stay: Span) -> Leg {
   }
 }
 
+spec fn are_at_distinct_listings(legs: [Leg]) -> Bool {
+  every later in 0..legs.size {
+    every earlier in 0..later { legs[earlier].listing_id != legs[later].listing_id }
+  }
+}
+
 // Returns a leg for each of the places that allows this stay. A search asks this for many stays,
 // and comparing amenities is slow, so it picks out the places that suit the party beforehand.
 pub fn legs_at(places: [Place], party: Party, stay: Span) -> List<Leg> {
@@ -94,8 +106,16 @@ pub fn legs_at(places: [Place], party: Party, stay: Span) -> List<Leg> {
     }
   }
 
+  claim if have_distinct_ids(places) { are_at_distinct_listings(result) }
+
   var legs = List<Leg>()
-  for place in places {
+  for at, place in places {
+    invariant every leg in legs {
+      any earlier in 0..at { places[earlier].id == leg.listing_id }
+    }
+
+    invariant if have_distinct_ids(places) { are_at_distinct_listings(legs) }
+
     if place.calendar.refusal(stay) is none { legs.push(place.leg(party, stay)) }
   }
 

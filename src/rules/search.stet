@@ -31,6 +31,9 @@ pub fn best_offers(places: [Place], request: Request) -> List<Offer> {
     splits.settles_moves_before(result, places, request, request.stay.end)
   }
 
+  // No room is taken up by showing an offer twice.
+  claim if quotes.have_distinct_ids(places) { trips.has_no_repeats(result) }
+
   // A traveler is never told that there's nothing, when a shifted or a split stay would do.
   claim if result.is_empty() {
     every place in places {
@@ -39,6 +42,8 @@ pub fn best_offers(places: [Place], request: Request) -> List<Offer> {
       }
     }
   }
+
+  claim trips.is_best_first(result)
 
   // No offer comes after one that costs more and is at least as far from the request.
   claim every later in 0..result.size {
@@ -61,6 +66,7 @@ fn best_of(take found: List<Offer>, limit: Size) -> List<Offer> {
   claim result.size == min((old found).size, limit)
   claim every offer in result { (old found).has(offer) }
   claim trips.is_best_first(result)
+  claim if trips.has_no_repeats(old found) { trips.has_no_repeats(result) }
   claim every trip: Trip {
     if trip.is_settled_by(old found, limit) { trip.is_settled_by(result, limit) }
   }
@@ -100,6 +106,8 @@ fn whole_stays(places: [Place], request: Request, shift_days: Int) -> List<Offer
     }
   }
 
+  claim if quotes.have_distinct_ids(places) { trips.has_no_repeats(result) }
+
   (start, end) = (request.stay.start + shift_days, request.stay.end + shift_days)
   stay = calendar.on_sale(start, end, request.today) else return []
   quotes.legs_at(places, request.party, stay).map(leg => offers.whole(leg, shift_days))
@@ -119,10 +127,14 @@ spec fn has_shifts_under(found: [Offer], places: [Place], request: Request, days
 fn shifted_stays(places: [Place], request: Request) -> List<Offer> {
   proved require request.party.is_suited_by(places)
   claim every offer in result { offer.answers(request, places) }
+  claim every offer in result { offer.shift_days != 0 }
+  claim if quotes.have_distinct_ids(places) { trips.has_no_repeats(result) }
   claim has_shifts_under(result, places, request, request.max_shift_days + 1)
 
   var found = List<Offer>()
   for days in 1..request.max_shift_days + 1 {
+    invariant every offer in found { offer.shift_days != 0 and -days < offer.shift_days < days }
+    invariant if quotes.have_distinct_ids(places) { trips.has_no_repeats(found) }
     invariant has_shifts_under(found, places, request, days)
 
     found += whole_stays(places, request, -days)

@@ -14,6 +14,7 @@ pub fn best_splits(places: [Place], request: Request) -> List<Offer> {
   proved require request.party.is_suited_by(places)
   require request.is_on_sale()
   claim every offer in result { offer.answers(request, places) }
+  claim trips.has_no_repeats(result) and every offer in result { offer.shift_days == 0 }
   claim settles_moves_before(result, places, request, request.stay.end)
 
   var best = List<Offer>()

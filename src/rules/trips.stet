@@ -65,6 +65,16 @@ pub spec fn Trip.is_settled_by(self, found: [Offer], limit: Int) -> Bool {
   @is_in(found) or found.count(offer => offer.rank.score <= @score) >= limit
 }
 
+// No two have the same listings and the same shift.
+pub spec fn has_no_repeats(found: [Offer]) -> Bool {
+  every later in 0..found.size {
+    every earlier in 0..later {
+      found[earlier].rank.listing_ids != found[later].rank.listing_ids
+        or found[earlier].shift_days != found[later].shift_days
+    }
+  }
+}
+
 pub spec fn is_best_first(found: [Offer]) -> Bool {
   every later in 0..found.size {
     every earlier in 0..later { found[earlier].rank.score <= found[later].rank.score }

@@ -2,7 +2,11 @@
 part of splits
 
 spec fn is_shortlist(best: [Offer], limit: Int) -> Bool {
-  1 <= limit and best.size <= limit and trips.is_best_first(best)
+  1 <= limit
+    and best.size <= limit
+    and trips.is_best_first(best)
+    and trips.has_no_repeats(best)
+    and every offer in best { offer.shift_days == 0 }
 }
 
 spec fn total(leg: Leg) -> Int { leg.nights_cents + leg.cleaning_fee_cents }
