@@ -651,6 +651,63 @@ test "the database itself refuses new halves that have a gap or an overlap" {
   })
 }
 
+// ## What's private
+// These change a secret, and expect an outsider's replies to stay just the same. server/two_worlds
+// would choose the requests itself, but takes minutes over a search's ten inputs.
+
+// The replies to each read, and to writes that are refused, for ids up to 4.
+fn seen_by(client: TestClient) -> List<Text> {
+  var replies: List<Reply> = [client.get("/listings"), client.get("/bookings")]
+  for more in ["", "&guests=2", "&amenity=wifi"] { replies.push(search(client, 2, 4, more)) }
+  for id in 1..=4 {
+    replies += [
+      client.get("/listings/{id}"),
+      client.get("/listings/{id}/calendar?first_night={july(1)}&last_night={july(9)}"),
+      client.get("/listings/{id}/stays"),
+      client.get("/bookings/{id}"),
+      client.delete("/bookings/{id}"),
+      client.patch("/listings/{id}", `{"min_nights": 0}`),
+      set_nights(client, id, 2, 1, `"is_closed": true`),
+      book(client, [stay(id, 2, 4)], 1),
+    ]
+  }
+
+  replies.map(reply => "{reply.status()} {reply.body}")
+}
+
+test "a host can't tell who booked a stay, for how many, or where its other half is" {
+  with_server(() => {
+    (ann, bo, cy, di) = (add_member("ann"), add_member("bo"), add_member("cy"), add_member("di"))
+    (attic, barn, cabin) =
+      (add_listing(ann, "Attic"), add_listing(di, "Barn"), add_listing(di, "Cabin"))
+    _ = di.patch("/listings/{cabin}", `{"cleaning_fee_cents": 0}`)
+    expect book(bo, [stay(attic, 1, 3), stay(barn, 3, 5)], 46_000).status() == 201
+    expect book(cy, [stay(cabin, 3, 5)], 20_000).status() == 201
+    before = [ann, admin(), bo].map(seen_by)
+
+    // Anyone may see which nights are taken, so these take the same ones, under the same ids.
+    expect write_directly(["delete from booking", "select setval('booking_id_seq', 1, false)"])
+      == "saved"
+    expect book(cy, [stay(attic, 1, 3), stay(cabin, 3, 5)], 43_000, guests: 1).status() == 201
+    expect book(bo, [stay(barn, 3, 5)], 23_000).status() == 201
+    expect seen_by(ann) == before[0] and seen_by(admin()) == before[1]
+    expect seen_by(bo) != before[2]
+  })
+}
+
+test "to anyone but its host, an unlisted listing is just like one that doesn't exist" {
+  with_server(() => {
+    (ann, bo) = (add_member("ann"), add_member("bo"))
+    before = [bo, admin(), ann].map(seen_by)
+    id = add_listing(ann, "Attic")
+    _ = set_nights(ann, id, 2, 3, `"nightly_cents": 777`)
+    expect book(ann, [stay(id, 5, 7)], 23_000).status() == 201
+    _ = ann.patch("/listings/{id}", `{"is_listed": false}`)
+    expect seen_by(bo) == before[0] and seen_by(admin()) == before[1]
+    expect seen_by(ann) != before[2]
+  })
+}
+
 // ## Every route
 
 fn set_up_member(name: Str) -> Customer {
