@@ -549,6 +549,40 @@ test "whatever fails, a split stay has both halves or neither, and a retry books
   })
 }
 
+test "whatever fails, canceling frees both halves or neither" {
+  set_time_limit(5m)
+  with_server(() => {
+    ann = add_member("ann")
+    stays = [stay(add_listing(ann, "Attic"), 1, 3), stay(add_listing(ann, "Barn"), 3, 5)]
+    id = book(ann, stays, 46_000).int_at("id")
+    reply = simulate(() => ann.delete("/bookings/{id}"))
+    left = count_bookings_and_stays()
+    expect left == (0, 0) or (left == (1, 2) and reply.end is not :status(204))
+  })
+}
+
+test "a booking that races its host's changes has the agreed total, and no change is lost" {
+  set_time_limit(5m)
+  with_server(() => {
+    (ann, bo) = (add_member("ann"), add_member("bo"))
+    (attic, barn) = (add_listing(ann, "Attic"), add_listing(ann, "Barn"))
+    replies = simulate(only: [], () => tasks.map_index(3, i => match i {
+      0 => book(bo, [stay(attic, 1, 3), stay(barn, 3, 5)], 46_000)
+      1 => set_nights(ann, barn, 4, 5, `"nightly_cents": 500`)
+      else => set_nights(ann, barn, 5, 5, `"is_closed": true`)
+    }))
+
+    expect replies[1].status() == 204 and replies[2].status() == 204
+    expect early_july(bo, barn, "nightly_cents") == "10000 10000 10000 500 500"
+    expect early_july(bo, barn, "is_closed") == "false false false false true"
+    if replies[0].status() == 201 {
+      expect bo.get("/bookings").int_at("items.0.total_cents") == 46_000
+    } else {
+      expect replies[0].text_at("code") == "price_changed" and count_bookings_and_stays() == (0, 0)
+    }
+  })
+}
+
 // ## The database's own rules
 
 // Sends these in one transaction as another program would, past the server's own checks. Returns
