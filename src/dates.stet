@@ -27,7 +27,6 @@ pub fn stay(check_in: Date, check_out: Date, as_of: Day) -> Span {
   claim succeeds == can_be_sold(check_in, check_out, as_of)
   claim if succeeds { result.has_dates(check_in, check_out) }
 
-  proof time.epoch_day_is_monotonic(check_in, check_out)
   error.check(check_in < check_out, "Check-out has to be after check-in.", code: "bad_dates")
   span = on_sale(check_in.day_number(), check_out.day_number(), as_of)
   check_length(span)

@@ -114,7 +114,6 @@ fn ListingRow.place(self, special_nights: [NightRow], stays: [TakenDates], windo
   var nights =
     List.filled_by(window.nights(), at => @usual.night(window.start + at, SpecialTerms {}))
   for at, row in special_nights {
-    invariant nights.size == window.end - window.start
     invariant every day in window.start..window.end {
       nights[day - window.start].has_terms(@usual, terms_on(special_nights[..at], day), day)
     }

@@ -114,8 +114,6 @@ pub fn legs_at(places: [Place], party: Party, stay: Span) -> List<Leg> {
       any earlier in 0..at { places[earlier].id == leg.listing_id }
     }
 
-    invariant if have_distinct_ids(places) { are_at_distinct_listings(legs) }
-
     if place.calendar.refusal(stay) is none { legs.push(place.leg(party, stay)) }
   }
 

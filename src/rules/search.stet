@@ -72,14 +72,6 @@ fn best_of(take found: List<Offer>, limit: Size) -> List<Offer> {
   }
 
   found.sort_by(offer => offer.rank)
-  prove every trip: Trip {
-    if trip.is_settled_by(old found, limit) {
-      trip.is_settled_by(found[..min(found.size, limit)], limit)
-    }
-  } by {
-    trips.truncating_settles(found, limit, trip)
-  }
-
   found.truncate(limit)
   found
 }
@@ -134,7 +126,6 @@ fn shifted_stays(places: [Place], request: Request) -> List<Offer> {
   var found = List<Offer>()
   for days in 1..request.max_shift_days + 1 {
     invariant every offer in found { offer.shift_days != 0 and -days < offer.shift_days < days }
-    invariant if quotes.have_distinct_ids(places) { trips.has_no_repeats(found) }
     invariant has_shifts_under(found, places, request, days)
 
     found += whole_stays(places, request, -days)

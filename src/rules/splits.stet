@@ -19,17 +19,15 @@ pub fn best_splits(places: [Place], request: Request) -> List<Offer> {
 
   var best = List<Offer>()
   for move_day in request.stay.start + 1..request.stay.end {
+    // Each split that moves on an earlier day is on the list, or has been beaten.
     invariant is_shortlist(best, request.limit)
-    invariant every offer in best { offer.answers(request, places) }
-    invariant settles_moves_before(best, places, request, move_day)
+      and settles_moves_before(best, places, request, move_day)
 
     firsts =
       cheapest_first(places, request.party, Span { start: request.stay.start, end: move_day })
     seconds = cheapest_first(places, request.party, Span { start: move_day, end: request.stay.end })
     spec before = best
     for at, first in firsts {
-      invariant is_shortlist(best, request.limit) and stays_settled(before, best, request.limit)
-      invariant every offer in best { offer.answers(request, places) }
       invariant every i in 0..at {
         every second in seconds { is_done(best, firsts[i], second, request) }
       }
@@ -95,13 +93,11 @@ fn try_partners(edit best: List<Offer>, first: Leg, seconds: [Leg], request: Req
   for at, second in seconds[..cheap_enough] {
     invariant is_shortlist(best, request.limit) and stays_settled(old best, best, request.limit)
     invariant only_adds_partners(old best, best, first, seconds, request)
-    invariant 0 <= reach_km <= 25
     invariant are_done_except(best, first, seconds, request, at, cheap_enough, reach_km)
 
     proof out_of_reach(first, second, reach_km)
     if not first.position.is_within(second.position, (reach_km + 1) * 1000) { continue }
     while not has_room(best, offers.split_rank(first, second, reach_km), request.limit) {
-      invariant 0 <= reach_km <= 25
       invariant are_done_except(best, first, seconds, request, at, cheap_enough, reach_km)
 
       proof dearer_partners_lose(best, request.limit, first, seconds, at, reach_km)
@@ -158,23 +154,6 @@ fn keep(edit best: List<Offer>, take offer: Offer, limit: Size) {
   prove trips.is_best_first(best)
   prove every trip: Trip {
     if trip.is_in(others) or trip.is_offered_as(old offer) { trip.is_in(best) }
-  }
-
-  prove every trip: Trip {
-    (old best).count(kept => kept.rank.score <= trip.score)
-      <= best.count(kept => kept.rank.score <= trip.score)
-  }
-
-  prove every trip: Trip {
-    if trip.is_settled_by(old best, limit) or trip.is_offered_as(old offer) {
-      trip.is_settled_by(best, limit)
-    }
-  }
-
-  prove every trip: Trip {
-    if trip.is_settled_by(best, limit) { trip.is_settled_by(best[..min(best.size, limit)], limit) }
-  } by {
-    trips.truncating_settles(best, limit, trip)
   }
 
   best.truncate(limit)

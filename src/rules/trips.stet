@@ -80,19 +80,3 @@ pub spec fn is_best_first(found: [Offer]) -> Bool {
     every earlier in 0..later { found[earlier].rank.score <= found[later].rank.score }
   }
 }
-
-// Dropping the offers that are past the limit leaves a trip settled.
-pub proof fn truncating_settles(found: [Offer], limit: Int, trip: Trip) {
-  require is_best_first(found), limit >= 0, trip.is_settled_by(found, limit)
-  claim trip.is_settled_by(found[..min(found.size, limit)], limit)
-
-  if found.size > limit {
-    if found[limit].rank.score <= trip.score {
-      prove every offer in found[..limit] { offer.rank.score <= trip.score }
-      prove found[..limit].count(offer => offer.rank.score <= trip.score) == limit
-    } else {
-      prove every offer in found[limit..] { offer.rank.score > trip.score }
-      prove found[limit..].count(offer => offer.rank.score <= trip.score) == 0
-    }
-  }
-}

@@ -45,8 +45,6 @@ spec fn is_full_at(best: [Offer], limit: Int, score: Int) -> Bool {
 proof fn full_list_settles(best: [Offer], limit: Int, trip: Trip) {
   require is_full_at(best, limit, trip.score)
   claim trip.is_settled_by(best, limit)
-
-  prove every offer in best { offer.rank.score <= trip.score }
 }
 
 // If there's no room for one partner at `km`, there's none for a dearer one that's no nearer.
@@ -63,20 +61,7 @@ proof fn dearer_partners_lose(
     or is_full_at(best, limit, trips.split_score(total(first) + total(seconds[at]), km))
   claim every i in at..seconds.size {
     if move_km(first, seconds[i]) >= km { trip_of(first, seconds[i]).is_settled_by(best, limit) }
-  } by {
-    score_grows(
-      total(first) + total(seconds[at]),
-      km,
-      total(first) + total(seconds[i]),
-      move_km(first, seconds[i]),
-    )
-    full_list_settles(best, limit, trip_of(first, seconds[i]))
   }
-}
-
-proof fn score_grows(cents: Int, km: Int, more_cents: Int, more_km: Int) {
-  require 0 <= cents <= more_cents, 0 <= km <= more_km
-  claim trips.split_score(cents, km) <= trips.split_score(more_cents, more_km)
 }
 
 proof fn out_of_reach(first: Leg, second: Leg, km: Int) {
@@ -156,21 +141,4 @@ proof fn day_is_settled(
   }
 
   claim settles_moves_before(after, places, request, move_day + 1)
-
-  early = Span { start: request.stay.start, end: move_day }
-  late = Span { start: move_day, end: request.stay.end }
-  prove every a in places {
-    every b in places {
-      if trips.can_split(request, a, b, move_day) {
-        trips.split(request, a, b, move_day).is_settled_by(after, request.limit)
-      }
-    }
-  } by {
-    if firsts.first_where(leg => leg.span == early and leg.is_at(a, request.party)) is some(first)
-        and seconds.first_where(leg => leg.span == late and leg.is_at(b, request.party))
-          is some(second) {
-      prove trips.split(request, a, b, move_day) == trip_of(first, second)
-      prove is_done(after, first, second, request)
-    }
-  }
 }
