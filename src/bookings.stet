@@ -138,6 +138,8 @@ fn save(edit tx: Tx, traveler: SignedIn<Text>, guests: Int, quote: Quote) -> Boo
     was_inserted(quote.first) and was_inserted(quote.second else quote.first)
   }
 
+  claim if fails { insert_booking failed _ or insert_stay failed _ }
+
   trip = quote.span()
   booking = insert_booking(edit tx, traveler, NewBooking {
     guests,
