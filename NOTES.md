@@ -25,7 +25,7 @@
 - A search holds nothing. A booking is refused if the nights have gone, or if the total has changed in either direction.
 - A traveler may book any stay that keeps the rules, whether or not a search offered it.
 - A booking can be canceled through its check-in day, and only as a whole. It's then deleted. The service takes no payments.
-- A host sees the booking's id, dates and price at their own listing, but not who the traveler is, or the other half.
+- A host sees the booking's id, dates and price at their own listing, but not who the traveler is, or the other half. Any member can see which nights are booked at a listed place.
 - Nights are on sale for the 1,095 days that begin today, and a trip has at most 90.
 - An amenity is 1 to 40 of a-z, 0-9 and _, and is matched exactly. A listing or a search may have 100.
 - A night costs at least a cent. A price or a fee is at most 10,000,000,000 cents, a party at most 100 guests, and cleaning at most 30 days.
