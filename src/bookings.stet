@@ -77,9 +77,18 @@ fn book(traveler: SignedIn<Text>, edit tx: Tx, order: Order) -> Created<BookingV
   Created(save(edit tx, traveler, order.guests, quote))
 }
 
+spec fn was_loaded(visit: Visit) -> Bool {
+  any inventory.load(_, _, window) returned places {
+    window == visit.span and places.has(visit.place)
+  }
+}
+
 fn load_visits(edit tx: Tx, order: Order, today: Day) -> List<Visit> {
   claim if succeeds { order.is_loaded_as(result) and order.is_on_sale(today) }
   claim if fails and order.is_on_sale(today) { load_listed failed _ }
+  claim if succeeds {
+    every visit in result { was_loaded(visit) }
+  }
 
   var visits = List<Visit>()
   for wanted in order.stays {
