@@ -61,6 +61,21 @@ test "only staff hand out tokens, and a new token ends the last one" {
   })
 }
 
+// Another would go on working after ADMIN_TOKEN was changed.
+test "nobody can issue the admin a token beside ADMIN_TOKEN" {
+  with_server(() => {
+    id = admin().post("/accounts", `{"name": "sam", "role": "staff"}`).int_at("id")
+    sam = with_token("sam", admin().post("/accounts/{id}/token", "").text_at("token"))
+    for staff in [admin(), sam] {
+      reply = staff.post("/accounts/1/token", "")
+      expect reply.status() == 409 and reply.text_at("code") == "is_admin"
+    }
+
+    expect sam.post("/accounts/{id}/token", "").status() == 201
+    expect sam.get("/listings").status() == 401 and admin().get("/listings").status() == 200
+  })
+}
+
 // ## Listings
 
 test "a new listing takes arrivals on any day, unless its host says otherwise" {
