@@ -121,5 +121,8 @@ pub Migrations is db.Schema {
       "stay",
       "not exists (select 1 from booking where booking.id = old.booking_id)",
     ),
+    // The admin's one token is ADMIN_TOKEN, so changing that signs out all who had the account.
+    db.step("end_admin_stored_token", "update account set token_hash = null where id = 1"),
+    db_rules.always("admin_has_no_stored_token", "account", "id <> 1 or token_hash is null"),
   ]
 }

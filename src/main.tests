@@ -76,6 +76,19 @@ test "nobody can issue the admin a token beside ADMIN_TOKEN" {
   })
 }
 
+test "a token that an older build stored for the admin stops working, and a member's is kept" {
+  tokens: Sql = """
+    insert into account (name, role) values ('ann', 'member');
+    update account set token_hash = sha256(convert_to(repeat(id::text, 32), 'UTF8'))
+    """
+  test_db.run(main, database.Migrations.steps[..3], inserts: [tokens], () => {
+    expect with_token("admin", "1".repeat(32)).get("/listings").status() == 401
+    expect with_token("ann", "2".repeat(32)).get("/listings").status() == 200
+    expect write_directly(["update account set token_hash = sha256('new') where id = 1"])
+      == "it broke the rule admin_has_no_stored_token"
+  })
+}
+
 // ## Listings
 
 test "a new listing takes arrivals on any day, unless its host says otherwise" {
