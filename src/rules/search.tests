@@ -1,4 +1,5 @@
 import random
+import tasks
 import ./calendar { Day }
 import ./geo { Position }
 import ./model
@@ -159,4 +160,31 @@ test "among equal halves the lowest id wins, whatever order the places come in" 
   seconds = [5, 9, 2].map(id => free_only(open_place(id), 15, 20))
   places = seconds + [free_only(open_place(1), 10, 15)]
   expect found(places, Request { ..ten_nights, limit: 1 }) == ["1:10-15 2:15-20"]
+}
+
+// ## Work
+
+// Half of these lack the last night and half the first, so any day would do for a move.
+fn two_towns(meters_apart: Int) -> List<Place> {
+  List.filled_by(1000, id => if id % 2 == 0 {
+    free_only(open_place(id), 10, 19)
+  } else {
+    free_only(open_place(id, meters: meters_apart), 11, 20)
+  })
+}
+
+// These have 2,250,000 pairs of halves, and the limit allows for little more than measuring each
+// pair's distance. A test's CPU time is counted in steps, so it's the same on every machine.
+fn count_offers_in_time(meters_apart: Int, request: Request) -> Int {
+  places = two_towns(meters_apart)
+  tasks.isolated(
+    limits: tasks.Limits { cpu: :total(100ms) },
+    () => best_offers(places, request).size,
+  )
+}
+
+test "a search is no slower for places that are just too far apart, or a whole kilometer" {
+  expect count_offers_in_time(17_000, ten_nights) == 0
+  expect count_offers_in_time(5500, ten_nights) == 0
+  expect count_offers_in_time(1000, ten_nights) == 20
 }
