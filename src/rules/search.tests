@@ -188,3 +188,17 @@ test "a search is no slower for places that are just too far apart, or a whole k
   expect count_offers_in_time(5500, ten_nights) == 0
   expect count_offers_in_time(1000, ten_nights) == 20
 }
+
+test "no distance makes a search slow" (
+  km: offers.MoveKm,
+  max_move_km: offers.MoveKm,
+  limit: offers.OfferCount,
+) {
+  set_time_limit(120s)
+  for edge in [km * 1000, max_move_km * 1000] {
+    for meters in [edge - 1, edge, edge + 1] {
+      expect count_offers_in_time(meters, Request { ..ten_nights, max_move_km, limit })
+        == if meters.abs() <= max_move_km * 1000 { limit } else { 0 }
+    }
+  }
+}
