@@ -45,7 +45,9 @@ pub spec fn squared_distance(a: Position, b: Position) -> Int {
   (a.x - b.x) * (a.x - b.x) + (a.y - b.y) * (a.y - b.y) + (a.z - b.z) * (a.z - b.z)
 }
 
-fn Position.squared_meters_to(self, other: Position) -> Int {
+pub fn Position.squared_meters_to(self, other: Position) -> Int {
+  claim result == squared_distance(self, other)
+
   (x, y, z) = (@x - other.x, @y - other.y, @z - other.z)
   x * x + y * y + z * z
 }

@@ -83,6 +83,7 @@ fn try_partners(edit best: List<Offer>, first: Leg, seconds: [Leg], request: Req
     second => has_room(best, offers.split_rank(first, second, 0), request.limit)
   )
   var reach_km: Int = request.max_move_km
+  var max_squared = max_squared_meters(request, reach_km)
   prove every second in seconds {
     if trips.is_near(request, first.position, second.position) {
       move_km(first, second) <= reach_km
@@ -94,22 +95,30 @@ fn try_partners(edit best: List<Offer>, first: Leg, seconds: [Leg], request: Req
     invariant is_shortlist(best, request.limit) and stays_settled(old best, best, request.limit)
     invariant only_adds_partners(old best, best, first, seconds, request)
     invariant are_done_except(best, first, seconds, request, at, cheap_enough, reach_km)
+    invariant max_squared == max_squared_meters(request, reach_km)
 
     proof out_of_reach(first, second, reach_km)
-    if not first.position.is_within(second.position, (reach_km + 1) * 1000) { continue }
+    if first.position.squared_meters_to(second.position) > max_squared { continue }
     while not has_room(best, offers.split_rank(first, second, reach_km), request.limit) {
       invariant are_done_except(best, first, seconds, request, at, cheap_enough, reach_km)
 
       proof dearer_partners_lose(best, request.limit, first, seconds, at, reach_km)
       if reach_km == 0 { return }
       reach_km -= 1
+      max_squared = max_squared_meters(request, reach_km)
     }
 
-    if first.position.is_within(second.position, request.max_move_km * 1000)
-        and quotes.split_refusal(first, second) is none {
+    if quotes.split_refusal(first, second) is none {
       keep(edit best, offers.split(first, second), request.limit)
     }
   }
+}
+
+// The square of the longest move that's allowed and counts as no more than `reach_km`. It has to be
+// exact, since a pair that gets past it takes several times as long to turn down.
+fn max_squared_meters(request: Request, reach_km: Int) -> Int {
+  (allowed, next_km) = (request.max_move_km * 1000, (reach_km + 1) * 1000)
+  min(allowed * allowed, next_km * next_km - 1)
 }
 
 fn has_room(best: [Offer], rank: Rank, limit: Int) -> Bool {

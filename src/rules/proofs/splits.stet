@@ -67,7 +67,7 @@ proof fn dearer_partners_lose(
 proof fn out_of_reach(first: Leg, second: Leg, km: Int) {
   require 0 <= km <= 25
   claim if geo.squared_distance(first.position, second.position)
-      > ((km + 1) * 1000) * ((km + 1) * 1000) {
+      >= ((km + 1) * 1000) * ((km + 1) * 1000) {
     move_km(first, second) > km
   }
 }
