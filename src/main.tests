@@ -7,7 +7,7 @@ import server/access_test { Customer }
 import server/db { Schema }
 import server/request_search
 import server/scenarios {
-  Reply, TestClient, anonymous, as_user, becomes_true, day, kill, move_clock, start, wait,
+  Reply, TestClient, anonymous, as_user, becomes_true, day, kill, move_clock, set_peer, start, wait,
 }
 import server/test_db
 import ./comparison
@@ -609,6 +609,44 @@ test "a booking that races its host's changes has the agreed total, and no chang
       expect replies[0].text_at("code") == "price_changed" and count_bookings_and_stays() == (0, 0)
     }
   })
+}
+
+// ## One member's share
+
+fn copy_listing(id: Int, copies: Int) {
+  expect write_directly([
+    """
+      insert into listing
+      select nextval('listing_id_seq'), host_id, name, latitude, longitude, x, y, z, max_guests,
+        amenities, nightly_cents, cleaning_fee_cents, min_nights, arrival_days, cleaning_days, is_listed
+      from listing, generate_series(1, {copies}::int) where id = {id}
+      """,
+  ]) == "saved"
+}
+
+// Some members each send several searches at once, which take seconds to load from a slow database.
+// Just after, another member searches an empty area. Everyone has to be answered.
+fn expect_quick_search_to_finish_first(busy_members: Int, searches_each: Int) {
+  (crowd, bo) = (List.filled_by(busy_members, _ => add_member("ann")), add_member("bo"))
+  copy_listing(add_listing(bo, "Attic"), 4000)
+  set_peer("sql", :slow(50ms))
+  (quick_end, slow_ends) = tasks.all(
+    () => {
+      wait(500ms)
+      reply = bo.get("/search?latitude=0&longitude=0&check_in={july(1)}&check_out={july(3)}")
+      expect reply.int_at("offers.size") == 0
+      Clock.monotonic()
+    },
+    () => tasks.map_index(busy_members * searches_each, i => {
+      expect search(crowd[i % busy_members], 1, 3).int_at("offers.size") == 20
+      Clock.monotonic()
+    }),
+  )
+  expect slow_ends.all(slow_end => quick_end < slow_end)
+}
+
+test "one member's slow searches don't hold up another's" {
+  with_server(() => expect_quick_search_to_finish_first(busy_members: 1, searches_each: 6))
 }
 
 // ## The database's own rules
