@@ -649,6 +649,12 @@ test "one member's slow searches don't hold up another's" {
   with_server(() => expect_quick_search_to_finish_first(busy_members: 1, searches_each: 6))
 }
 
+test "however many searches two members send, a third has a turn at once" {
+  set_time_limit(5m)
+  searches_each = each(1, 2, 3, 6, 10)
+  with_server(() => expect_quick_search_to_finish_first(busy_members: 2, searches_each))
+}
+
 // ## The database's own rules
 
 // Sends these in one transaction as another program would, past the server's own checks. Returns
