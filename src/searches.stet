@@ -30,6 +30,9 @@ const max_listings_searched = 10_000
 // This bounds the memory that searches take, and leaves connections free for bookings.
 const max_searches_at_once = 6
 
+// A member's other searches wait, so that they can't take every turn.
+const max_searches_per_member = 2
+
 type RadiusKm = Int where 1 <= it <= 100
 
 data Search is http.Query {
@@ -125,6 +128,7 @@ fn search_stays(_: SignedIn<Text>, call: http.Request, query: Search) -> Results
     "search",
     () => max_searches_at_once,
     15s,
+    max_per_tenant: max_searches_per_member,
     () => find_offers(call, query, request),
   ) else fail error.new(429, "Too many searches are waiting.", code: "busy")
 }
