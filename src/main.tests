@@ -655,6 +655,26 @@ test "however many searches two members send, a third has a turn at once" {
   with_server(() => expect_quick_search_to_finish_first(busy_members: 2, searches_each))
 }
 
+fn with_three_keys_a_day(scene: fn()) {
+  test_db.run(main, database.Migrations.steps, settings: ["KEYS_PER_DAY=3"], scene)
+}
+
+fn with_key(client: TestClient, key: Int) -> TestClient {
+  client.with_header("idempotency-key", "key {key}")
+}
+
+// The library keeps each key there, with its reply.
+fn count_kept_replies() -> Int { test_db.rows("select key from acted_once").size }
+
+test "a member can't fill the database by repeating an empty change under new keys" {
+  with_three_keys_a_day(() => {
+    ann = add_member("ann")
+    id = add_listing(ann, "Attic")
+    for key in 0..10 { _ = with_key(ann, key).patch("/listings/{id}", `{}`) }
+    expect count_kept_replies() == 3
+  })
+}
+
 // ## The database's own rules
 
 // Sends these in one transaction as another program would, past the server's own checks. Returns
