@@ -675,6 +675,48 @@ test "a member can't fill the database by repeating an empty change under new ke
   })
 }
 
+type Write = add_listing | change_listing | change_calendar | book | cancel
+
+// Sends the write under the key `n`, which is also the night in July that it's about.
+fn Write.send(self, host: TestClient, id: Int, n: Int) -> Reply {
+  (keyed, night) = (with_key(host, n), [stay(id, n, n + 1)])
+  match self {
+    :add_listing => keyed.post("/listings", listing_body("Barn"))
+    :change_listing => keyed.patch("/listings/{id}", `{}`)
+    :change_calendar => set_nights(keyed, id, n, n, `"is_closed": true`)
+    :book => book(keyed, night, 13_000)
+    :cancel => keyed.delete("/bookings/{book(host, night, 13_000).int_at("id")}")
+  }
+}
+
+test "any writes that a member sends at once keep only their day's keys" (writes: [Write; 5]) {
+  set_time_limit(5m)
+  with_three_keys_a_day(() => {
+    ann = add_member("ann")
+    id = add_listing(ann, "Attic")
+    statuses = tasks.map_index(5, i => writes[i].send(ann, id, i + 1).status())
+    expect statuses.count(status => status < 300) == 3
+      and statuses.count(status => status == 429) == 2
+    expect count_kept_replies() == 3
+  })
+}
+
+test "running out of keys stops only that member's writes that have one, and only for a day" {
+  with_three_keys_a_day(() => {
+    (ann, bo) = (add_member("ann"), add_member("bo"))
+    id = add_listing(ann, "Attic")
+    expect [1, 2, 3, 4].map(n => Write.book.send(ann, id, n).status()) == [201, 201, 201, 429]
+    expect with_key(ann, 4).get("/bookings").int_at("items.size") == 3
+    expect book(ann, [stay(id, 4, 5)], 13_000).status() == 201
+    expect Write.book.send(bo, id, 5).status() == 201
+    expect Write.book.send(anonymous(), id, 6).status() == 401
+
+    wait(25h)
+    expect Write.book.send(ann, id, 6).status() == 201
+    expect becomes_true(2h, () => count_kept_replies() == 1)
+  })
+}
+
 // ## The database's own rules
 
 // Sends these in one transaction as another program would, past the server's own checks. Returns
