@@ -30,4 +30,5 @@
 - An amenity is 1 to 40 of a-z, 0-9 and _, and is matched exactly. A listing or a search may have 100.
 - A night costs at least a cent. A price or a fee is at most 10,000,000,000 cents, a party at most 100 guests, and cleaning at most 30 days.
 - A host may have 1,000 listings, and a traveler 100 upcoming bookings.
+- Every write that has an `Idempotency-Key` counts toward `KEYS_PER_DAY`, even a retry or one that's refused. Past that, such a write gets 429, even if an earlier try was saved. Writes without a key aren't limited, and a restart resets the count.
 - A search that matches over 10,000 listings is refused with `too_broad`, and not answered from some of them. Each copy of the server runs six searches at a time, at most two of them for one member, and one that has waited 15 seconds gets 429.

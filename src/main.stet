@@ -15,6 +15,7 @@ import ./bookings
 import ./calendars
 import ./database
 import ./listings
+import ./retries
 import ./searches
 
 // A new route can't get round the claims on `book`, unless it's added here.
@@ -47,6 +48,7 @@ fn main() {
     fail config.invalid("ADMIN_TOKEN", "it's under 16 bytes, so it could be guessed")
   }
 
+  keys_per_day = settings.int("KEYS_PER_DAY", 1, 1_000_000_000) else 100_000
   http_config = http.Config { max_body: 65_536, staff_role: Int(Role.staff) }
 
   // Check the settings first, since a migration can't be undone.
@@ -68,6 +70,7 @@ fn main() {
         request => access.sign_in(request, admin_token),
         http.json_errors,
         add_routes,
+        order: retries.KeyLimit { per_day: keys_per_day },
       )
     }
   })

@@ -6,6 +6,7 @@ import json
 import os
 import subprocess
 import time
+import uuid
 
 ADMIN_TOKEN = "the-admin-token-for-scripts"
 PORT = int(os.environ["PORT"])
@@ -23,6 +24,8 @@ def call(token, method, path, body=None, port=PORT):
     """Returns the reply's status and JSON."""
     with contextlib.closing(http.client.HTTPConnection("127.0.0.1", port, timeout=60)) as connection:
         headers = {"authorization": f"Bearer {token}", "content-type": "application/json"}
+        if method != "GET":
+            headers["idempotency-key"] = str(uuid.uuid4())
         connection.request(method, path, None if body is None else json.dumps(body), headers)
         reply = connection.getresponse()
         return reply.status, json.loads(reply.read() or "null")
