@@ -60,6 +60,16 @@ fn book(traveler: SignedIn<Text>, edit tx: Tx, order: Order) -> Created<BookingV
       }
   }
 
+  // Its nights are on sale as of today, and the traveler has room for another booking.
+  claim before load_visits(_, _, day) {
+    any dates.today() returned today { today == day }
+  }
+
+  claim before save(_, owner, _, _) {
+    any dates.today() returned today { order.is_on_sale(today) }
+      and any check_quota(_, checked) returned _ { checked.id == owner.id }
+  }
+
   // An order that keeps every rule is saved, once, unless the quota or the database stops it.
   claim if fails {
     load_visits failed _

@@ -122,6 +122,11 @@ fn search_stays(_: SignedIn<Text>, call: http.Request, query: Search) -> Results
       }
   }
 
+  // The reply is what that search found.
+  claim if succeeds {
+    any find_offers(_, _, asked) returned found { query.asks_for(asked) and found == result }
+  }
+
   check_names(call)
   request = query.request(dates.today())
   slots.run_when_free(

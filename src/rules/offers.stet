@@ -26,6 +26,10 @@ pub spec fn Request.fits(self, place: Place) -> Bool {
 
 // All of the nights that an offer could have.
 pub fn Request.window(self) -> Span {
+  claim every shift in -@max_shift_days..=@max_shift_days {
+    result.start <= @stay.start + shift and @stay.end + shift <= result.end
+  }
+
   Span { start: @stay.start - @max_shift_days, end: @stay.end + @max_shift_days }
 }
 
