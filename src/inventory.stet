@@ -27,13 +27,53 @@ const listings_per_batch = 250
 
 // Returns these listings in order of id, each with its calendar for the nights in `window`.
 pub fn load(edit tx: Tx, listings: sql.Rows<Listings>, window: Span) -> List<Place> {
-  rows = tx.all<ListingRow>("select * from {listings} order by id")
+  claim if succeeds {
+    any fetch_listings(_, _) returned fetched { were_loaded_as(fetched, result, window) }
+  }
+
+  rows = fetch_listings(edit tx, listings)
   var places = List<Place>()
-  for batch in rows.chunks(listings_per_batch) { places += with_calendars(edit tx, batch, window) }
+  while places.size < rows.size {
+    invariant places.size <= rows.size and were_loaded_as(rows[..places.size], places, window)
+
+    places += with_calendars(edit tx, rows[places.size..].first_items(listings_per_batch), window)
+  }
+
   places
 }
 
+spec fn were_loaded_as(rows: [ListingRow], places: [Place], window: Span) -> Bool {
+  places.size == rows.size and every at, row in rows { row.was_loaded_as(places[at], window) }
+}
+
+// The place has all of the nights and stays that the database returned for this listing and window.
+spec fn ListingRow.was_loaded_as(self, place: Place, window: Span) -> Bool {
+  any fetch_calendars(_, batch, asked) returned found {
+    batch.has(self)
+      and asked == window
+      and @describes(
+        place,
+        found.nights.filter(night => night.listing_id == @id),
+        found.stays.filter(stay => stay.listing_id == @id),
+        window,
+      )
+  }
+}
+
 fn with_calendars(edit tx: Tx, rows: [ListingRow], window: Span) -> List<Place> {
+  claim if succeeds { were_loaded_as(rows, result, window) }
+
+  found = fetch_calendars(edit tx, rows, window)
+  assemble(rows, found.nights, found.stays, window)
+}
+
+fn fetch_listings(edit tx: Tx, listings: sql.Rows<Listings>) -> List<ListingRow> {
+  tx.all<ListingRow>("select * from {listings} order by id")
+}
+
+data CalendarRows { nights: List<NightRow>, stays: List<TakenDates> }
+
+fn fetch_calendars(edit tx: Tx, rows: [ListingRow], window: Span) -> CalendarRows {
   ids = rows.map(row => row.id)
   nights = tx.all<NightRow>("""
     select * from {access.special_nights_of(ids)}
@@ -48,7 +88,7 @@ fn with_calendars(edit tx: Tx, rows: [ListingRow], window: Span) -> List<Place> 
       and check_in < {window.end_date()}::date + {margin}::int
     """)
 
-  assemble(rows, nights, stays, window)
+  CalendarRows { nights, stays }
 }
 
 fn assemble(
