@@ -50,7 +50,7 @@ pub data Rank is Ordered {
 // `shift_days` is negative if the trip is earlier than was asked.
 pub type Offer { pub readonly quote: Quote, pub readonly shift_days: Int, pub readonly rank: Rank }
   claim @quote.second is none or @shift_days == 0
-  claim @rank.departure_percent >= 0
+  claim @rank.departure_percent >= 0 and @rank.shift_days == @shift_days
   claim @rank.score == @quote.total_cents * (100 + @rank.departure_percent)
   claim @rank.listing_ids == (@quote.first.listing_id, (@quote.second else @quote.first).listing_id)
   claim @rank.departure_percent

@@ -44,6 +44,7 @@ pub fn best_offers(places: [Place], request: Request) -> List<Offer> {
   }
 
   claim trips.is_best_first(result)
+  claim trips.has_ties_in_order(result)
 
   // No offer comes after one that costs more and is at least as far from the request.
   claim every later in 0..result.size {
@@ -59,6 +60,16 @@ pub fn best_offers(places: [Place], request: Request) -> List<Offer> {
     found = shifted_stays(suitable, request) + splits.best_splits(suitable, request)
   }
 
+  // Without this step, the claim on stays at one place takes a long search.
+  prove every place in places {
+    every stay: Span {
+      if trips.can_stay(request, place, stay)
+          and (stay == request.stay or not any other in places { request.fits(other) }) {
+        trips.whole(request, place, stay).is_in(found)
+      }
+    }
+  }
+
   best_of(found, request.limit)
 }
 
@@ -66,6 +77,7 @@ fn best_of(take found: List<Offer>, limit: Size) -> List<Offer> {
   claim result.size == min((old found).size, limit)
   claim every offer in result { (old found).has(offer) }
   claim trips.is_best_first(result)
+  claim trips.has_ties_in_order(result)
   claim if trips.has_no_repeats(old found) { trips.has_no_repeats(result) }
   claim every trip: Trip {
     if trip.is_settled_by(old found, limit) { trip.is_settled_by(result, limit) }

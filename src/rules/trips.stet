@@ -80,3 +80,18 @@ pub spec fn is_best_first(found: [Offer]) -> Bool {
     every earlier in 0..later { found[earlier].rank.score <= found[later].rank.score }
   }
 }
+
+// Ties go to the smaller departure, then the earlier date, then the lower listing ids.
+pub spec fn has_ties_in_order(found: [Offer]) -> Bool {
+  every later in 0..found.size {
+    every earlier in 0..later {
+      found[earlier].rank.score != found[later].rank.score
+        or tie_breakers(found[earlier]) <= tie_breakers(found[later])
+    }
+  }
+}
+
+spec fn tie_breakers(offer: Offer) -> (Int, Int, Int, Int) {
+  last = offer.quote.second else offer.quote.first
+  (offer.rank.departure_percent, offer.shift_days, offer.quote.first.listing_id, last.listing_id)
+}
