@@ -540,12 +540,26 @@ fn count_bookings_and_stays() -> (Int, Int) {
   (test_db.rows("select id from booking").size, test_db.rows("select booking_id from stay").size)
 }
 
+// Sends two requests to a server whose database is slow. The test runs again for each head start,
+// so the second request begins during each of the first one's statements.
+fn race(send: concurrent fn(Int) -> Reply) -> List<Reply> {
+  head_start = 50ms * each(0..=20)
+  set_peer("sql", :slow(50ms))
+  replies = tasks.map_index(2, i => {
+    wait(head_start * i)
+    send(i)
+  })
+
+  set_peer("sql", :ok)
+  replies
+}
+
 test "when two split stays want the same half, the loser holds nothing" {
+  set_time_limit(5m)
   with_server(() => {
     members = [add_member("ann"), add_member("bo")]
     ids = ["Attic", "Barn", "Cabin"].map(name => add_listing(members[0], name))
-    replies =
-      tasks.map_index(2, i => book(members[i], [stay(ids[i], 1, 3), stay(ids[2], 3, 5)], 46_000))
+    replies = race(i => book(members[i], [stay(ids[i], 1, 3), stay(ids[2], 3, 5)], 46_000))
     expect replies.map(reply => reply.status()).sorted() == [201, 409]
     for i, reply in replies {
       expect early_july(members[0], ids[i], "is_booked").contains("true") == (reply.status() == 201)
@@ -554,11 +568,50 @@ test "when two split stays want the same half, the loser holds nothing" {
 }
 
 test "two bookings at once can't squeeze out a cleaning day" {
+  set_time_limit(5m)
   with_server(() => {
     members = [add_member("ann"), add_member("bo")]
     id = add_listing(members[0], "Attic", `"cleaning_days": 1`)
-    replies = tasks.map_index(2, i => book(members[i], [stay(id, 1 + 2 * i, 3 + 2 * i)], 23_000))
+    replies = race(i => book(members[i], [stay(id, 1 + 2 * i, 3 + 2 * i)], 23_000))
     expect replies.map(reply => reply.status()).sorted() == [201, 409]
+  })
+}
+
+test "two requests at once can't both take the last place in a quota" {
+  set_time_limit(5m)
+  with_server(() => {
+    ann = add_member("ann")
+    id = add_listing(ann, "Attic")
+    copy_listing(id, 998)
+
+    // The first of these ends today, so 99 are upcoming.
+    expect write_directly([
+      """
+        insert into booking (traveler_id, guests, check_in, check_out, total_cents)
+        select 2, 1, date '2027-02-28' + n, date '2027-03-01' + n, 130 from generate_series(0, 99) n
+        """,
+      "insert into stay select id, {id}, check_in, check_out, 100, 30 from booking",
+    ]) == "saved"
+
+    (replies, code) = if each(true, false) {
+      (race(_ => ann.post("/listings", listing_body("Barn"))), "too_many_listings")
+    } else {
+      (race(i => book(ann, [stay(2 + i, 1, 3), stay(4 + i, 3, 5)], 46_000)), "too_many_bookings")
+    }
+
+    expect replies.count(reply => reply.status() == 201) == 1
+    expect replies.all(reply => reply.status() == 201 or reply.text_at("code") == code)
+  })
+}
+
+test "a retry that overlaps its first try books once, and gets the same reply" {
+  set_time_limit(5m)
+  with_server(() => {
+    ann = add_member("ann")
+    stays = [stay(add_listing(ann, "Attic"), 1, 3), stay(add_listing(ann, "Barn"), 3, 5)]
+    replies = race(_ => book(with_key(ann, 1), stays, 46_000))
+    expect replies[0].status() == 201 and replies[1].body == replies[0].body
+    expect count_bookings_and_stays() == (1, 2)
   })
 }
 
