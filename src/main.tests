@@ -10,6 +10,7 @@ import server/scenarios {
   Reply, TestClient, anonymous, as_user, becomes_true, day, kill, move_clock, set_peer, start, wait,
 }
 import server/test_db
+import server/two_worlds
 import ./comparison
 import ./rules/geo
 
@@ -873,8 +874,7 @@ test "the database itself refuses new halves that have a gap or an overlap" {
 }
 
 // ## What's private
-// These change a secret, and expect an outsider's replies to stay just the same. server/two_worlds
-// would choose the requests itself, but takes minutes over a search's ten inputs.
+// These change a secret, and expect an outsider's replies to stay just the same.
 
 // The replies to each read, and to writes that are refused, for ids up to 4.
 fn seen_by(client: TestClient) -> List<Text> {
@@ -927,6 +927,21 @@ test "to anyone but its host, an unlisted listing is just like one that doesn't 
     expect seen_by(bo) == before[0] and seen_by(admin()) == before[1]
     expect seen_by(ann) != before[2]
   })
+}
+
+// This finds each route by itself. It would take minutes over a search's ten inputs, so the test
+// above has those. Ids count up, so a new listing's does show that another was added.
+test "no other route gives away an unlisted listing" {
+  set_time_limit(10m)
+  two_worlds.run(
+    with_server,
+    worlds => {
+      (ann, bo) = (add_member("ann"), add_member("bo"))
+      hidden = listing_body("Attic", `"is_listed": false`)
+      _ = worlds.secretly(owner: ann, outsiders: [bo], () => ann.post("/listings", hidden))
+    },
+    except: ["GET /search", "POST /listings"],
+  )
 }
 
 // ## Every route
