@@ -4,7 +4,11 @@
 - **Should alternatives appear beside exact matches?** The spec offers them "when nothing fits", so one listing that takes the whole stay hides every shifted and split stay, however much cheaper those are.
 - **May a stay be both shifted and split?** The spec says "or", so a split stay keeps the requested dates. A shifted stay keeps the number of nights.
 - **How much is a departure from the request worth?** The spec gives no weights. README.md has the ones that I chose.
-- **Whose day is "today"?** Listings have no time zone, so it's the date in UTC. West of Greenwich, tonight can't be booked once it's past midnight in UTC.
+- **Whose day is "today"?** Listings have no time zone, so it's the date in UTC. West of Greenwich, tonight can't be booked once it's past midnight in UTC. Far enough east, a guest can sleep their first night and still cancel in the morning.
+- **Should a host be able to work out a split stay's other half?** Any member can see which nights are booked, so a host can look for the nearby place whose booking begins as theirs ends. Hiding `is_booked` would only slow that down, since searches show it too.
+- **What does a booking keep of its listing?** Only its id, the dates and the price. If the host unlists the place, its traveler can no longer see its name or where it is. The host can also move it, or remove beds or amenities, and the traveler isn't told. A booking could keep a copy of those instead.
+- **Should a host or staff be able to cancel a booking?** Only its traveler can, and booking costs nothing, so one member can hold 100 trips of 90 nights and drop each on its first day.
+- **May staff act as any member?** They can issue themselves anyone's token, and so get round rule 7. Staff can add more staff, and no route lists or removes accounts, so after a leak of `ADMIN_TOKEN` the `account` table has to be checked by hand.
 
 ## Rules that must always hold
 1. No two parties get the same listing for the same night, and a new guest always leaves the host their cleaning days, before and after.
@@ -25,7 +29,7 @@
 - A search holds nothing. A booking is refused if the nights have gone, or if the total has changed in either direction.
 - A traveler may book any stay that keeps the rules, whether or not a search offered it.
 - A booking can be canceled through its check-in day, and only as a whole. It's then deleted. The service takes no payments.
-- A host sees the booking's id, dates and price at their own listing, but not who the traveler is, or the other half. Any member can see which nights are booked at a listed place.
+- A host sees the booking's id, dates and price at their own listing, but isn't told who the traveler is, or the other half. Any member can see which nights are booked at a listed place.
 - Nights are on sale for the 1,095 days that begin today, and a trip has at most 90.
 - An amenity is 1 to 40 of a-z, 0-9 and _, and is matched exactly. A listing or a search may have 100.
 - A night costs at least a cent. A price or a fee is at most 10,000,000,000 cents, a party at most 100 guests, and cleaning at most 30 days.
