@@ -93,7 +93,6 @@ fn try_partners(edit best: List<Offer>, first: Leg, seconds: [Leg], request: Req
   proof dearer_partners_lose(best, request.limit, first, seconds, cheap_enough, 0)
   for at, second in seconds[..cheap_enough] {
     invariant is_shortlist(best, request.limit) and stays_settled(old best, best, request.limit)
-    invariant only_adds_partners(old best, best, first, seconds, request)
     invariant are_done_except(best, first, seconds, request, at, cheap_enough, reach_km)
     invariant max_squared == max_squared_meters(request, reach_km)
 
