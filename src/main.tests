@@ -709,6 +709,21 @@ test "however many searches two members send, a third has a turn at once" {
   with_server(() => expect_quick_search_to_finish_first(busy_members: 2, searches_each))
 }
 
+test "a search that has waited 15 seconds for a turn is told that the server is busy" {
+  with_server(() => {
+    ann = add_member("ann")
+    _ = add_listing(ann, "Attic")
+    set_peer("sql", :slow(500ms))
+    began = Clock.monotonic()
+    ends = tasks.map_index(20, _ => (search(ann, 1, 3), Clock.monotonic() - began))
+    refused = ends.filter(((reply, _)) => reply.status() != 200)
+    expect 0 < refused.size < 20
+    for (reply, took) in refused {
+      expect reply.status() == 429 and reply.text_at("code") == "busy" and took >= 15s
+    }
+  })
+}
+
 fn with_three_keys_a_day(scene: fn()) {
   test_db.run(main, database.Migrations.steps, settings: ["KEYS_PER_DAY=3"], scene)
 }
