@@ -124,5 +124,50 @@ pub Migrations is db.Schema {
     // The admin's one token is ADMIN_TOKEN, so changing that signs out all who had the account.
     db.step("end_admin_stored_token", "update account set token_hash = null where id = 1"),
     db_rules.always("admin_has_no_stored_token", "account", "id <> 1 or token_hash is null"),
+    // A stay keeps a copy of the place that was booked. An older build may still be serving, and
+    // writes none, so the trigger copies the listing as that build's transaction saw it.
+    db.step(
+      "add_stay_place",
+      """
+        alter table stay
+          add column name text,
+          add column latitude float8,
+          add column longitude float8,
+          add column max_guests int,
+          add column amenities text[];
+        create function copy_place() returns trigger language plpgsql as $$
+          begin
+            select name, latitude, longitude, max_guests, amenities
+            into new.name, new.latitude, new.longitude, new.max_guests, new.amenities
+            from listing where id = new.listing_id;
+            return new;
+          end $$;
+        create trigger copy_missing_place before insert on stay
+          for each row when (new.name is null) execute function copy_place()
+        """,
+    ),
+    // Stays that were already saved take their listings' values now, and are then final again.
+    db_rules.drop("stay_is_final"),
+    db.step(
+      "fill_stay_place",
+      """
+        update stay
+        set name = listing.name, latitude = listing.latitude, longitude = listing.longitude,
+          max_guests = listing.max_guests, amenities = listing.amenities
+        from listing where listing.id = stay.listing_id and stay.name is null
+        """,
+    ),
+    db_rules.on_update("stay_and_place_are_final", "stay", "false"),
+    db.step(
+      "require_stay_place",
+      """
+        alter table stay
+          alter column name set not null,
+          alter column latitude set not null,
+          alter column longitude set not null,
+          alter column max_guests set not null,
+          alter column amenities set not null
+        """,
+    ),
   ]
 }

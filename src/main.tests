@@ -328,6 +328,50 @@ test "a booking outlasts a restart and its host's changes, and is final after it
   })
 }
 
+// ## The places on a booking
+
+// The rows that the build before places left, once Attic was booked, unlisted and renamed Loft.
+// Accounts 2 to 4 are Attic's host, Barn's host and the traveler.
+const rows_before_places: Sql = """
+  insert into account (name, role) values ('ann', 'member'), ('bo', 'member'), ('cy', 'member');
+  update account set token_hash = sha256(convert_to(repeat(id::text, 32), 'UTF8')) where id > 1;
+  insert into listing (
+    host_id, name, latitude, longitude, x, y, z, max_guests, amenities,
+    nightly_cents, cleaning_fee_cents, min_nights, arrival_days, cleaning_days, is_listed)
+  values
+    (2, 'Loft', 43, 5, 4641724, 406098, 4345012, 2, array['wifi', 'crib'],
+      10000, 3000, 1, array['wednesday'], 0, false),
+    (3, 'Barn', 43.02, 5, 4640213, 405966, 4346638, 4, array['wifi'],
+      12000, 4000, 1, array['tuesday'], 0, true);
+  with added as (
+    insert into booking (traveler_id, guests, check_in, check_out, total_cents)
+    values (4, 2, '2027-03-31', '2027-04-10', 115000))
+  insert into stay
+  values (1, 1, '2027-03-31', '2027-04-06', 60000, 3000), (1, 2, '2027-04-06', '2027-04-10', 48000, 4000)
+  """
+
+fn with_upgraded_server(scene: fn()) {
+  test_db.run(main, database.Migrations.steps[..13], inserts: [rows_before_places], scene)
+}
+
+fn old_member(id: Int) -> TestClient { with_token("member {id}", "{id}".repeat(32)) }
+
+fn stored_places() -> List<Text> {
+  test_db.rows("""
+    select concat_ws(' ', name, latitude, longitude, max_guests, amenities) from stay order by check_in
+    """)
+    .filter_map(row => row[0])
+}
+
+test "a stay that an older build saves gets its place, before the upgrade or after it" {
+  with_upgraded_server(() => {
+    expect old_member(2).patch("/listings/1", `{"name": "Garret"}`).status() == 200
+    expect database_accepts(10)
+    expect stored_places()
+      == [`Loft 43 5 2 {wifi,crib}`, `Barn 43.02 5 4 {wifi}`, `Garret 43 5 2 {wifi,crib}`]
+  })
+}
+
 // ## Searches
 
 fn search(client: TestClient, check_in: Int, check_out: Int, more: Str = "") -> Reply {
@@ -843,6 +887,9 @@ test "the database itself refuses to remove or change one half of a saved split 
         ["insert into stay select id, {cabin}, check_in, check_in + 1, 0, 0 from booking"],
         // After each of these, the booking would still add up.
         ["update stay set listing_id = {cabin} where listing_id = {half}"],
+        ["update stay set name = 'Shed' where listing_id = {half}"],
+        ["update stay set latitude = 48, longitude = 6 where listing_id = {half}"],
+        ["update stay set max_guests = 1, amenities = array['pool'] where listing_id = {half}"],
         ["update booking set guests = 9"],
         [
           "delete from stay where listing_id = {half}",
