@@ -16,6 +16,7 @@ import ./inventory
 import ./orders { Order, Visit }
 import ./rules/calendar { Day, Span }
 import ./rules/quotes { Leg, Place, Quote }
+import ./rules/units { Amenities }
 
 pub fn add_routes(edit router: http.Router<Text>) {
   router.change("POST /bookings", book)
@@ -35,13 +36,26 @@ data Booking is Json, Row {
   total_cents: Int,
 }
 
+// A listing as it was when it was booked.
+data BookedPlace is Json, Row {
+  name: Text,
+  latitude: F64,
+  longitude: F64,
+  max_guests: Int,
+  amenities: Amenities,
+}
+
 data Stay is Json, Row {
   listing_id: Int,
+  place: BookedPlace,
   check_in: Date,
   check_out: Date,
   nights_cents: Int,
   cleaning_fee_cents: Int,
 }
+
+// A place is deleted with its booking, whose id already stops a retry from showing it after that.
+Stay is row_ids.Searchable { skip place }
 
 data BookingView is Json { booking: format.Flat<Booking>, stays: List<Stay> }
 
@@ -50,7 +64,7 @@ data BookingView is Json { booking: format.Flat<Booking>, stays: List<Stay> }
 // This is one transaction, so a failure at any point leaves both halves free.
 fn book(traveler: SignedIn<Text>, edit tx: Tx, order: Order) -> Created<BookingView> {
   // What's saved keeps every rule, and has the party, listings, dates and total that were sent.
-  claim before save(_, owner, guests, saved) {
+  claim before save(_, owner, guests, saved, _) {
     owner.id == traveler.id
       and guests == order.guests
       and any load_visits(_, _, _) returned visits {
@@ -65,7 +79,7 @@ fn book(traveler: SignedIn<Text>, edit tx: Tx, order: Order) -> Created<BookingV
     any dates.today() returned today { today == day }
   }
 
-  claim before save(_, owner, _, _) {
+  claim before save(_, owner, _, _, _) {
     any dates.today() returned today { order.is_on_sale(today) }
       and any check_quota(_, checked) returned _ { checked.id == owner.id }
   }
@@ -82,9 +96,10 @@ fn book(traveler: SignedIn<Text>, edit tx: Tx, order: Order) -> Created<BookingV
 
   claim if succeeds { save.calls.size == 1 and save never failed }
 
-  quote = order.quote(load_visits(edit tx, order, dates.today()))
+  visits = load_visits(edit tx, order, dates.today())
+  quote = order.quote(visits)
   check_quota(edit tx, traveler)
-  Created(save(edit tx, traveler, order.guests, quote))
+  Created(save(edit tx, traveler, order.guests, quote, visits))
 }
 
 spec fn was_loaded(visit: Visit) -> Bool {
@@ -138,7 +153,13 @@ spec fn was_inserted(leg: Leg) -> Bool {
   any insert_stay(_, _, _, stay) returned _ { stay.records(leg) }
 }
 
-fn save(edit tx: Tx, traveler: SignedIn<Text>, guests: Int, quote: Quote) -> BookingView {
+fn save(
+  edit tx: Tx,
+  traveler: SignedIn<Text>,
+  guests: Int,
+  quote: Quote,
+  visits: [Visit],
+) -> BookingView {
   claim before insert_booking(_, owner, new) {
     owner.id == traveler.id
       and new.guests == guests
@@ -175,6 +196,7 @@ fn save(edit tx: Tx, traveler: SignedIn<Text>, guests: Int, quote: Quote) -> Boo
 
     stays.push(insert_stay(edit tx, traveler, booking.id, Stay {
       listing_id: leg.listing_id,
+      place: booked_place(visits, leg.listing_id),
       check_in: leg.span.start_date(),
       check_out: leg.span.end_date(),
       nights_cents: leg.nights_cents,
@@ -183,6 +205,14 @@ fn save(edit tx: Tx, traveler: SignedIn<Text>, guests: Int, quote: Quote) -> Boo
   }
 
   BookingView { booking: format.Flat(booking), stays: stays.sorted_by(stay => stay.check_in) }
+}
+
+// This copies the listing that the order was checked against, and doesn't read it again.
+fn booked_place(visits: [Visit], listing_id: Int) -> BookedPlace {
+  visit = visits.first_where(visit => visit.place.id == listing_id)
+    else panic("each leg was quoted for one of the visits")
+  Place { name, latitude, longitude, max_guests, amenities, .. } = visit.place
+  BookedPlace { name, latitude, longitude, max_guests, amenities }
 }
 
 data NewBooking { guests: Int, check_in: Date, check_out: Date, total_cents: Int }
@@ -197,10 +227,12 @@ fn insert_booking(edit tx: Tx, traveler: SignedIn<Text>, new: NewBooking) -> Boo
 
 fn insert_stay(edit tx: Tx, traveler: SignedIn<Text>, id: Id<Bookings>, stay: Stay) -> Stay {
   tx.execute_one<Stay>("""
-    insert into {access.own_stays(traveler)}
-      (booking_id, listing_id, check_in, check_out, nights_cents, cleaning_fee_cents)
+    insert into {access.own_stays(traveler)} (
+      booking_id, listing_id, check_in, check_out, nights_cents, cleaning_fee_cents,
+      name, latitude, longitude, max_guests, amenities)
     values ({id}, {stay.listing_id}, {stay.check_in}, {stay.check_out},
-      {stay.nights_cents}, {stay.cleaning_fee_cents})
+      {stay.nights_cents}, {stay.cleaning_fee_cents}, {stay.place.name}, {stay.place.latitude},
+      {stay.place.longitude}, {stay.place.max_guests}, {stay.place.amenities}::text[])
     on conflict do nothing returning *
     """)
     else fail orders.calendar_error(stay.listing_id, :booked)

@@ -4,13 +4,15 @@ import time { Date }
 import server/db { Tx }
 import ./access { Listings, TakenDates }
 import ./rules/calendar { Calendar, Span, SpecialTerms, UsualTerms }
-import ./rules/geo { Position }
+import ./rules/geo { Latitude, Longitude, Position }
 import ./rules/quotes { Place }
 import ./rules/units { Amenities, CleaningDays, FeeCents, GuestCount }
 
 data ListingRow is Row {
   id: Int,
   name: Text,
+  latitude: Latitude,
+  longitude: Longitude,
   position: Position,
   max_guests: GuestCount,
   amenities: Amenities,
@@ -122,6 +124,8 @@ spec fn ListingRow.describes(
 ) -> Bool {
   place.id == @id
     and place.name == @name
+    and place.latitude == @latitude
+    and place.longitude == @longitude
     and place.position == @position
     and place.max_guests == @max_guests
     and place.amenities == @amenities
@@ -165,6 +169,8 @@ fn ListingRow.place(self, special_nights: [NightRow], stays: [TakenDates], windo
   Place {
     id: @id,
     name: @name,
+    latitude: @latitude,
+    longitude: @longitude,
     position: @position,
     max_guests: @max_guests,
     amenities: @amenities,

@@ -80,7 +80,7 @@ fn show_listing(caller: SignedIn<Text>, edit tx: Tx, id: Id<Listings>) -> Listin
   error.found(tx.find<ListingRow>(access.visible_listings(caller), id)).view()
 }
 
-// Stays that are already booked keep their dates and prices.
+// Stays that are already booked keep their dates, prices and places.
 fn change_listing(
   host: SignedIn<Text>,
   edit tx: Tx,

@@ -330,6 +330,86 @@ test "a booking outlasts a restart and its host's changes, and is final after it
 
 // ## The places on a booking
 
+const attic_place: Str =
+  `{"name":"Attic","latitude":43,"longitude":5,"max_guests":2,"amenities":["wifi","crib"]}`
+
+const barn_place: Str =
+  `{"name":"Barn","latitude":43.02,"longitude":5,"max_guests":4,"amenities":["wifi"]}`
+
+const shed_place: Str = `{"name":"Shed","latitude":48,"longitude":5,"max_guests":1,"amenities":[]}`
+
+// Adds Attic and Barn as listings 1 and 2, and returns their hosts.
+fn add_attic_and_barn() -> (TestClient, TestClient) {
+  (ann, bo) = (add_member("ann"), add_member("bo"))
+  attic = attic_place.replace("}", `,"nightly_cents":10000,"cleaning_fee_cents":3000}`)
+  barn = barn_place.replace("}", `,"nightly_cents":12000,"cleaning_fee_cents":4000}`)
+  expect ann.post("/listings", attic).int_at("id") == 1
+  expect bo.post("/listings", barn).int_at("id") == 2
+  (ann, bo)
+}
+
+fn book_attic_and_barn(traveler: TestClient) -> Reply {
+  attic = WantedStay { listing_id: 1, check_in: "2027-03-31", check_out: "2027-04-06" }
+  barn = WantedStay { listing_id: 2, check_in: "2027-04-06", check_out: "2027-04-10" }
+  book(traveler, [attic, barn], 115_000)
+}
+
+const attic_and_barn_booking: Text = [
+  `{"id":1,"guests":2,"check_in":"2027-03-31","check_out":"2027-04-10","total_cents":115000,`,
+  `"stays":[{"listing_id":1,"place":`,
+  attic_place,
+  `,"check_in":"2027-03-31","check_out":"2027-04-06","nights_cents":60000,"cleaning_fee_cents":3000}`,
+  `,{"listing_id":2,"place":`,
+  barn_place,
+  `,"check_in":"2027-04-06","check_out":"2027-04-10","nights_cents":48000,"cleaning_fee_cents":4000}]}`,
+].join("")
+
+test "a booking keeps the places that were booked, whatever their hosts do" {
+  with_server(() => {
+    (ann, bo) = add_attic_and_barn()
+    cy = add_member("cy")
+    booked = book_attic_and_barn(with_key(cy, 1))
+    expect booked.status() == 201 and booked.body == attic_and_barn_booking
+
+    expect ann.patch("/listings/1", `{"is_listed": false, "name": "Loft"}`).status() == 200
+    expect cy.get("/listings/1").status() == 404
+    expect cy.get("/bookings/1").body == booked.body
+    expect cy.get("/bookings").json_at("items.0") == booked.body
+
+    expect bo.patch("/listings/2", shed_place).status() == 200
+    expect cy.get("/listings/2").body.contains(shed_place[1..shed_place.size - 1])
+    expect cy.get("/bookings/1").body == booked.body
+    retry = book_attic_and_barn(with_key(cy, 1))
+    expect retry.status() == 201 and retry.body == booked.body
+
+    later = WantedStay { listing_id: 2, check_in: "2027-04-20", check_out: "2027-04-22" }
+    order = json.object().put("guests", 1).put("stays", [later]).put("total_cents", 28_000)
+    expect cy.post("/bookings", order.finish()).json_at("stays.0.place") == shed_place
+    both = cy.get("/bookings")
+    expect both.json_at("items.0") == booked.body
+    expect both.json_at("items.1.stays.0.place") == shed_place
+
+    expect ann.get("/bookings/1").status() == 404 and bo.get("/bookings/1").status() == 404
+    expect cy.delete("/bookings/1").status() == 204
+    for (host, id) in [(ann, 1), (bo, 2)] {
+      nights = host.get("/listings/{id}/calendar?first_night=2027-03-31&last_night=2027-04-09")
+      expect nights.body.count(`"is_booked":false`) == 10
+    }
+
+    expect book_attic_and_barn(with_key(cy, 1)).text_at("code") == "already_done"
+  })
+}
+
+test "a host's list of stays has no places" {
+  with_server(() => {
+    (ann, bo) = add_attic_and_barn()
+    expect book_attic_and_barn(bo).status() == 201
+    expect ann.get("/listings/1/stays").json_at("items")
+      == `[{"booking_id":1,"check_in":"2027-03-31","check_out":"2027-04-06",`
+        + `"nights_cents":60000,"cleaning_fee_cents":3000}]`
+  })
+}
+
 // The rows that the build before places left, once Attic was booked, unlisted and renamed Loft.
 // Accounts 2 to 4 are Attic's host, Barn's host and the traveler.
 const rows_before_places: Sql = """
@@ -361,6 +441,20 @@ fn stored_places() -> List<Text> {
     select concat_ws(' ', name, latitude, longitude, max_guests, amenities) from stay order by check_in
     """)
     .filter_map(row => row[0])
+}
+
+test "an older booking takes its places at the first start, listed or not, and keeps them" {
+  with_upgraded_server(() => {
+    (ann, cy) = (old_member(2), old_member(4))
+    expected = attic_and_barn_booking.replace("Attic", "Loft")
+    expect cy.get("/bookings/1").body == expected
+
+    expect ann.patch("/listings/1", `{"name": "Garret"}`).status() == 200
+    kill()
+    start([])
+    expect cy.get("/bookings/1").body == expected
+    expect cy.delete("/bookings/1").status() == 204 and count_bookings_and_stays() == (0, 0)
+  })
 }
 
 test "a stay that an older build saves gets its place, before the upgrade or after it" {

@@ -48,10 +48,19 @@ pub data ShownNight is Json {
 pub data Wanted is Json { listing_id: Int, check_in: Date, check_out: Date }
 pub data Order is Json { guests: Int, amenities: Amenities, stays: List<Wanted>, total_cents: Int }
 
-// Only an offer's stays have names.
+pub data BookedPlace is Json {
+  name: Text,
+  latitude: F64,
+  longitude: F64,
+  max_guests: Int,
+  amenities: Amenities,
+}
+
+// Only an offer's stays have names, and only a booking's have places.
 pub data Stay is Json {
   listing_id: Int,
   name: Text? = none,
+  place: BookedPlace? = none,
   check_in: Date,
   check_out: Date,
   nights_cents: Int,
@@ -177,7 +186,12 @@ pub fn Service.booking(self, id: Int, order: Order) -> Booking {
     check_in: order.stays[0].check_in,
     check_out: order.stays[order.stays.size - 1].check_out,
     total_cents: order.total_cents,
-    stays: order.stays.map(wanted => @priced(wanted)),
+    stays: order.stays.map(wanted => {
+      Details { name, latitude, longitude, max_guests, amenities, .. } =
+        @listings[wanted.listing_id].details
+      place = BookedPlace { name, latitude, longitude, max_guests, amenities }
+      Stay { ..@priced(wanted), place }
+    }),
   }
 }
 
@@ -195,6 +209,8 @@ fn Service.place(self, id: Int, stay: Span) -> Place {
   Place {
     id,
     name: details.name,
+    latitude: details.latitude,
+    longitude: details.longitude,
     position: @position(id),
     max_guests: details.max_guests,
     amenities: details.amenities,

@@ -1,7 +1,7 @@
 // What a trip costs, at one place or split between two. Searches and bookings both get their quotes
 // here, and no other module can make one.
 import ./calendar { Calendar, Span }
-import ./geo { Position }
+import ./geo { Latitude, Longitude, Position }
 import ./units { Amenities, Cents, FeeCents, GuestCount }
 
 // Who is traveling, and what they can't do without.
@@ -11,6 +11,8 @@ pub data Party { guests: GuestCount, amenities: Amenities }
 pub data Place {
   id: Int,
   name: Text,
+  latitude: Latitude,
+  longitude: Longitude,
   position: Position,
   max_guests: GuestCount,
   amenities: Amenities,

@@ -14,6 +14,8 @@ pub fn open_place(id: Int, cents: NightlyCents = 100, fee: FeeCents = 0, meters:
   Place {
     id,
     name: "Place {id}",
+    latitude: 0.0,
+    longitude: 0.0,
     position: Position { x: meters, y: 0, z: 0 },
     max_guests: 2,
     amenities: [],
