@@ -803,6 +803,46 @@ test "a booking that races its host's changes has the agreed total, and no chang
   })
 }
 
+// Books Attic and Barn while Barn's host sends this change. Either request may have the head start.
+// Returns the booking's reply.
+fn book_while_barn_changes(change: Str) -> Reply {
+  (_, bo) = add_attic_and_barn()
+  (cy, booking_at) = (add_member("cy"), each(0, 1))
+  replies = race(i => {
+    if i == booking_at { book_attic_and_barn(cy) } else { bo.patch("/listings/2", change) }
+  })
+
+  expect replies[1 - booking_at].status() == 200
+  booked = replies[booking_at]
+  if booked.status() == 201 {
+    expect cy.get("/bookings").json_at("items") == "[{booked.body}]"
+  }
+
+  booked
+}
+
+test "a booking that races the loss of an amenity or a bed has the place as it was, or is refused" {
+  set_time_limit(5m)
+  with_server(() => {
+    booked = book_while_barn_changes(each(`{"amenities": []}`, `{"max_guests": 1}`))
+    if booked.status() == 201 {
+      expect booked.json_at("stays.1.place") == barn_place
+    } else {
+      expect booked.text_at("code") == "unsuitable" and count_bookings_and_stays() == (0, 0)
+    }
+  })
+}
+
+test "a booking that races a change which still suits it has all of that change or none" {
+  set_time_limit(5m)
+  with_server(() => {
+    changed =
+      `{"name":"Byre","latitude":43.01,"longitude":5.01,"max_guests":3,"amenities":["pool","wifi"]}`
+    place = book_while_barn_changes(changed).json_at("stays.1.place")
+    expect place == barn_place or place == changed
+  })
+}
+
 // ## One member's share
 
 fn copy_listing(id: Int, copies: Int) {
