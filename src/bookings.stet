@@ -64,14 +64,21 @@ data BookingView is Json { booking: format.Flat<Booking>, stays: List<Stay> }
 // This is one transaction, so a failure at any point leaves both halves free.
 fn book(traveler: SignedIn<Text>, edit tx: Tx, order: Order) -> Created<BookingView> {
   // What's saved keeps every rule, and has the party, listings, dates and total that were sent.
-  claim before save(_, owner, guests, saved, _) {
+  claim before save(_, owner, guests, saved, checked) {
     owner.id == traveler.id
       and guests == order.guests
       and any load_visits(_, _, _) returned visits {
-        order.is_loaded_as(visits)
+        identical(checked, visits[..])
+          and order.is_loaded_as(visits)
           and order.keeps_rules(visits)
           and order.is_quoted_as(saved, visits)
       }
+  }
+
+  // No place on the booking is short of a bed, or of an amenity that the traveler required.
+  claim before insert_stay(_, _, _, stay) {
+    order.guests <= stay.place.max_guests
+      and every wanted in order.amenities { stay.place.amenities.has(wanted) }
   }
 
   // Its nights are on sale as of today, and the traveler has room for another booking.
@@ -149,6 +156,14 @@ spec fn Stay.records(self, leg: Leg) -> Bool {
     and @cleaning_fee_cents == leg.cleaning_fee_cents
 }
 
+spec fn BookedPlace.is_copy_of(self, place: Place) -> Bool {
+  @name == place.name
+    and @latitude == place.latitude
+    and @longitude == place.longitude
+    and @max_guests == place.max_guests
+    and @amenities == place.amenities
+}
+
 spec fn was_inserted(leg: Leg) -> Bool {
   any insert_stay(_, _, _, stay) returned _ { stay.records(leg) }
 }
@@ -160,6 +175,10 @@ fn save(
   quote: Quote,
   visits: [Visit],
 ) -> BookingView {
+  proved require every leg in quote.legs() {
+    any visit in visits { visit.place.id == leg.listing_id }
+  }
+
   claim before insert_booking(_, owner, new) {
     owner.id == traveler.id
       and new.guests == guests
@@ -171,6 +190,13 @@ fn save(
     last insert_booking returned booking
       and booking.id == id
       and (stay.records(quote.first) or (quote.second is some(second) and stay.records(second)))
+  }
+
+  // Each stay has the whole of its own listing's place, as that was when the order was checked.
+  claim before insert_stay(_, _, _, stay) {
+    any visit in visits {
+      visit.place.id == stay.listing_id and stay.place.is_copy_of(visit.place)
+    }
   }
 
   // It can't succeed with one half, and a failure undoes the transaction.
@@ -209,6 +235,8 @@ fn save(
 
 // This copies the listing that the order was checked against, and doesn't read it again.
 fn booked_place(visits: [Visit], listing_id: Int) -> BookedPlace {
+  proved require any visit in visits { visit.place.id == listing_id }
+
   visit = visits.first_where(visit => visit.place.id == listing_id)
     else panic("each leg was quoted for one of the visits")
   Place { name, latitude, longitude, max_guests, amenities, .. } = visit.place

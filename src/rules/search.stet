@@ -55,10 +55,26 @@ pub fn best_offers(places: [Place], request: Request) -> List<Offer> {
   }
 
   suitable = places.filter(place => place.suits(request.party))
+  prove if quotes.have_distinct_ids(places) { quotes.have_distinct_ids(suitable) }
   var found = whole_stays(suitable, request, 0)
+  prove if not found.is_empty() {
+    found[0].answers(request, suitable) and found[0].quote.first.span == request.stay
+  }
+
+  prove if not found.is_empty() {
+    any place in suitable { request.fits(place) }
+  }
+
+  prove if not found.is_empty() {
+    any place in places { request.fits(place) }
+  }
+
   if found.is_empty() {
     found = shifted_stays(suitable, request) + splits.best_splits(suitable, request)
   }
+
+  prove every offer in found { offer.answers(request, suitable) }
+  prove every offer in found { offer.answers(request, places) }
 
   // Without this step, the claim on stays at one place takes a long search.
   prove every place in places {
