@@ -57,6 +57,8 @@ pub fn best_offers(places: [Place], request: Request) -> List<Offer> {
   suitable = places.filter(place => place.suits(request.party))
   prove if quotes.have_distinct_ids(places) { quotes.have_distinct_ids(suitable) }
   var found = whole_stays(suitable, request, 0)
+
+  // An exact offer shows that some place fits, so no alternative is owed.
   prove if not found.is_empty() {
     found[0].answers(request, suitable) and found[0].quote.first.span == request.stay
   }
