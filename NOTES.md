@@ -20,6 +20,7 @@ None.
 - A new booking follows the host's rules as they are then, including the cleaning days after an older booking. A host's later changes, even closing the nights or unlisting the place, leave existing bookings as they are.
 - A stay's `place` is its listing's name, latitude, longitude, `max_guests` and all of its amenities, from the one state of the listing that the booking was checked against.
 - A booking from before places were kept has its listings' values from when this version first started, listed or not. Those may no longer suit its party.
+- A retry gets its first reply unchanged, so one whose booking was made by an older build has no `place`. Looking the booking up shows it.
 - An unlisted listing can't be found or booked, and only its host can look it up. A traveler who booked it sees just the `place` on their booking. Listings aren't deleted.
 - An exact offer hides every shifted and split stay, however much cheaper those are.
 - A split stay keeps the requested dates, and a shifted stay keeps the number of nights. No offer is both.
