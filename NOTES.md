@@ -13,6 +13,9 @@ None.
 7. Only its host changes a listing, and only I see or cancel my booking.
 8. The places on my booking never change once it's made, whatever their hosts do.
 9. When I book, each place on my booking has the beds for my party and every amenity that I required, even if its host was changing it at that moment.
+10. I'm never offered a trip that begins before my earliest check-in, ends after my latest check-out, or shifts further than I allowed.
+11. I'm never told that there's nothing, when one place, or two near enough, could take my trip on any dates that I allowed.
+12. Shifted splits cost me no other offer, unless better ranked offers fill my page.
 
 ## Other rules
 - A stay's first night decides its minimum length, and whether a guest may arrive.
@@ -23,9 +26,11 @@ None.
 - A retry gets its first reply unchanged, so one whose booking was made by an older build has no `place`. Looking the booking up shows it.
 - An unlisted listing can't be found or booked, and only its host can look it up. A traveler who booked it sees just the `place` on their booking. Listings aren't deleted.
 - An exact offer hides every shifted and split stay, however much cheaper those are.
-- A split stay keeps the requested dates, and a shifted stay keeps the number of nights. No offer is both.
+- Every offer has the requested number of nights. A split may be on shifted dates, and then every rule for a split applies on those dates.
+- Two listings aren't offered as a split on dates when either would take the whole trip alone. A third listing that takes those shifted dates doesn't hide them.
+- `earliest_check_in` and `latest_check_out` only narrow `max_shift_days`, and apply before a pair's best shift is chosen and before `limit`. One that rules out the requested stay gets `bad_dates`. Otherwise any date will do, on sale or not, and an empty one is like none.
 - Both halves of a split stay are inside the searched area. Distances are straight lines.
-- A search shows each shift of a listing's dates as its own offer. It shows two listings once in each order, moving on the cheapest day, or the earliest of those.
+- A search shows each shift of a listing's dates as its own offer. Two listings, in each order, have at most one split on the requested dates, and one on shifted dates. That's their best ranked shift, and it's left out unless it ranks ahead of any split that they have on the requested dates. A split moves on the cheapest day, or the earliest of those.
 - A search holds nothing. A booking is refused if the nights have gone, or if the total has changed in either direction.
 - A traveler may book any stay that keeps the rules, whether or not a search offered it.
 - A booking can be canceled through its check-in day, only as a whole, and not by a host or by staff. It's then deleted. The service takes no payments.
@@ -35,4 +40,5 @@ None.
 - A night costs at least a cent. A price or a fee is at most 10,000,000,000 cents, a party at most 100 guests, and cleaning at most 30 days.
 - A host may have 1,000 listings, and a traveler 100 upcoming bookings.
 - Every write that has an `Idempotency-Key` counts toward `KEYS_PER_DAY`, even a retry or one that's refused. Past that, such a write gets 429, even if an earlier try was saved. Writes without a key aren't limited, and a restart resets the count.
-- A search that matches over 10,000 listings is refused with `too_broad`, and not answered from some of them. Each copy of the server runs six searches at a time, at most two of them for one member, and one that has waited 15 seconds gets 429.
+- A search is answered in full or refused with `too_broad`, and never cut short. One that matches over 10,000 listings is refused. Short of that, it's never refused if it matches at most 2,000, or has at most 14 nights and `max_shift_days` of at most 3, or has `max_shift_days=0`.
+- Each copy of the server runs six searches at a time, at most two of them for one member, and one that has waited 15 seconds gets 429.
