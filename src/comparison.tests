@@ -118,21 +118,26 @@ fn Comparison.look_at_calendar(self, id: Int) {
 fn Comparison.search(edit self) {
   (latitude, longitude) = @draw_spot(0.02)
   radius_km = pick(edit @rng, [2, 3, 4, 10, 100])
+  stay = @draw_span(14)
   request = Request {
     party: @draw_party(),
-    stay: @draw_span(14),
+    stay,
     today: @plain.today,
     max_shift_days: @rng.below(8),
+    earliest_check_in: if @rng.chance(0.3) { stay.start - @rng.below(9) } else { none },
+    latest_check_out: if @rng.chance(0.3) { stay.end + @rng.below(9) } else { none },
     max_move_km: pick(edit @rng, [2, 5, 25]),
     limit: pick(edit @rng, [2, 100, 100]),
   }
 
-  query: List<Text> = [
+  var query: List<Text> = [
     "latitude={latitude}&longitude={longitude}&radius_km={radius_km}",
     "check_in={date(request.stay.start)}&check_out={date(request.stay.end)}",
     "max_shift_days={request.max_shift_days}&max_move_km={request.max_move_km}",
     "limit={request.limit}&guests={request.party.guests}",
   ]
+  if request.earliest_check_in is some(day) { query.push("earliest_check_in={date(day)}") }
+  if request.latest_check_out is some(day) { query.push("latest_check_out={date(day)}") }
   needs = request.party.amenities.map(name => "amenity={name}")
   found = read_list<Offer>(@traveler.get("/search?{(query + needs).join("&")}"), "offers")
   expect found == @plain.search(geo.position(latitude, longitude), radius_km, request)

@@ -541,6 +541,34 @@ test "dates are shifted to an arrival day, or past another guest and the cleanin
   })
 }
 
+test "the dates that a traveler can go narrow the shifts, and have to include the stay" {
+  with_server(() => {
+    ann = add_member("ann")
+    _ = set_nights(ann, add_listing(ann, "Attic"), 10, 10, `"arrival_days": []`)
+    for (more, shifts) in [
+      ("&earliest_check_in=2027-07-10", "1 2 3"),
+      ("&latest_check_out=2027-07-20", "-1 -2 -3"),
+      ("&earliest_check_in=2027-07-09&latest_check_out=2027-07-22", "-1 1 2"),
+      ("&earliest_check_in=2027-07-10&latest_check_out=2027-07-20", ""),
+      ("&earliest_check_in=0000-01-01&latest_check_out=9999-12-31", "-1 1 -2 2 -3 3"),
+      ("&earliest_check_in=&latest_check_out=", "-1 1 -2 2 -3 3"),
+    ] {
+      expect offered(search(ann, 10, 20, more), "shift_days") == shifts
+    }
+
+    for more in [
+      "&earliest_check_in=2027-07-11",
+      "&latest_check_out=2027-07-19",
+      "&earliest_check_in=9999-12-31&latest_check_out=0000-01-01",
+    ] {
+      reply = search(ann, 10, 20, more)
+      expect reply.status() == 400 and reply.text_at("code") == "bad_dates"
+    }
+
+    expect search(ann, 10, 20, "&latest_check_out=soon").status() == 400
+  })
+}
+
 test "a split stay can be booked as it was offered, and is then no longer offered" {
   with_server(() => {
     (ann, bo) = (add_member("ann"), add_member("bo"))

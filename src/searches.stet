@@ -44,6 +44,8 @@ data Search is http.Query {
   guests: GuestCount = 1,
   amenity: Amenities = [],
   max_shift_days: ShiftDays = 3,
+  earliest_check_in: Date?,
+  latest_check_out: Date?,
   max_move_km: MoveKm = 5,
   limit: OfferCount = 20,
 }
@@ -54,24 +56,38 @@ spec fn Search.asks_for(self, request: Request) -> Bool {
     and request.party.amenities == @amenity
     and request.stay.has_dates(@check_in, @check_out)
     and request.max_shift_days == @max_shift_days
+    and request.earliest_check_in == @earliest_check_in?.day_number()
+    and request.latest_check_out == @latest_check_out?.day_number()
     and request.max_move_km == @max_move_km
     and request.limit == @limit
 }
 
 fn Search.request(self, today: Day) -> Request {
-  claim succeeds == dates.can_be_sold(@check_in, @check_out, today)
+  claim succeeds
+    == (dates.can_be_sold(@check_in, @check_out, today)
+      and (@earliest_check_in else @check_in).day_number() <= @check_in.day_number()
+      and @check_out.day_number() <= (@latest_check_out else @check_out).day_number())
   claim if succeeds {
-    @asks_for(result) and result.today == today and result.is_on_sale()
+    @asks_for(result) and result.today == today and result.allows(result.stay)
   }
 
-  Request {
+  request = Request {
     party: Party { guests: @guests, amenities: @amenity },
     stay: dates.stay(@check_in, @check_out, today),
     today,
     max_shift_days: @max_shift_days,
+    earliest_check_in: @earliest_check_in?.day_number(),
+    latest_check_out: @latest_check_out?.day_number(),
     max_move_km: @max_move_km,
     limit: @limit,
   }
+
+  error.check(
+    request.allows_own_stay(),
+    "The stay has to be within the earliest check-in and the latest check-out.",
+    code: "bad_dates",
+  )
+  request
 }
 
 const search_names = format.names_of<Search, http.InQuery>()

@@ -12,6 +12,8 @@ pub data Found { stays: List<Stay>, total_cents: Int, departure_percent: Int }
 // Returns the stay's total, or none if the place won't take it.
 fn total_at(place: Place, request: Request, start: Int, end: Int) -> Int? {
   if start < request.today or end > request.today + 1095 { return none }
+  if request.earliest_check_in is some(day) and start < day { return none }
+  if request.latest_check_out is some(day) and end > day { return none }
   if request.party.guests > place.max_guests { return none }
   if request.party.amenities.any(wanted => not place.amenities.has(wanted)) { return none }
 

@@ -11,12 +11,40 @@ pub data Request {
   stay: Span,
   today: Day,
   max_shift_days: ShiftDays,
+  earliest_check_in: Day? = none,
+  latest_check_out: Day? = none,
   max_move_km: MoveKm,
   limit: OfferCount,
 }
 
-pub fn Request.is_on_sale(self) -> Bool {
-  calendar.on_sale(@stay.start, @stay.end, @today) is not none
+// A trip may be offered on these dates: they're on sale, and the traveler would take them.
+pub spec fn Request.allows(self, dates: Span) -> Bool {
+  dates.end - dates.start == @stay.end - @stay.start
+    and -@max_shift_days <= dates.start - @stay.start <= @max_shift_days
+    and @today <= dates.start
+    and dates.end <= @today + 1095
+    and (@earliest_check_in else dates.start) <= dates.start
+    and dates.end <= (@latest_check_out else dates.end)
+}
+
+// Returns the stay moved by this many days, unless no trip may be offered then.
+pub fn Request.shifted(self, shift_days: Int) -> Span? {
+  require shift_days.abs() <= @max_shift_days
+  claim if result is some(dates) { @allows(dates) and dates.start == @stay.start + shift_days }
+  claim every dates: Span {
+    if @allows(dates) and dates.start == @stay.start + shift_days { result == dates }
+  }
+
+  (start, end) = (@stay.start + shift_days, @stay.end + shift_days)
+  if @earliest_check_in is some(earliest) and start < earliest { return none }
+  if @latest_check_out is some(latest) and end > latest { return none }
+  calendar.on_sale(start, end, @today)
+}
+
+pub fn Request.allows_own_stay(self) -> Bool {
+  claim result == @allows(@stay)
+
+  @shifted(0) is not none
 }
 
 // The place takes the stay just as it was asked for.
@@ -99,11 +127,9 @@ pub spec fn Offer.answers(self, request: Request, places: [Place]) -> Bool {
   last = @quote.second else @quote.first
   @quote.first.span.start == request.stay.start + @shift_days
     and last.span.end == request.stay.end + @shift_days
-    and -request.max_shift_days <= @shift_days <= request.max_shift_days
+    and request.allows(@quote.span())
     and (@quote.second is none or @shift_days == 0)
     and @quote.first.position.is_within(last.position, request.max_move_km * 1000)
-    and request.today <= @quote.first.span.start
-    and last.span.end <= request.today + calendar.nights_on_sale
     and any place in places { @quote.first.is_at(place, request.party) }
     and any place in places { last.is_at(place, request.party) }
 }

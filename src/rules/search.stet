@@ -7,8 +7,16 @@ import ./trips { Trip }
 
 // Each place's calendar has to cover the request's window.
 pub fn best_offers(places: [Place], request: Request) -> List<Offer> {
-  require request.is_on_sale()
+  require request.allows_own_stay()
   claim every offer in result { offer.answers(request, places) }
+
+  // Nobody is offered dates that they said they can't travel on.
+  claim every offer in result {
+    (first, last) = (offer.quote.first, offer.quote.second else offer.quote.first)
+    not (request.earliest_check_in is some(earliest) and first.span.start < earliest)
+      and not (request.latest_check_out is some(latest) and last.span.end > latest)
+      and (first.span.start - request.stay.start).abs() <= request.max_shift_days
+  }
 
   // If any place takes the stay as it was asked for, there are offers, and none is an alternative.
   claim if any place in places { request.fits(place) } {
@@ -115,7 +123,7 @@ fn whole_stays(places: [Place], request: Request, shift_days: Int) -> List<Offer
   }
 
   claim if shift_days == 0
-      and request.is_on_sale()
+      and request.allows(request.stay)
       and any place in places { request.fits(place) } {
     result.size > 0
   }
@@ -130,8 +138,7 @@ fn whole_stays(places: [Place], request: Request, shift_days: Int) -> List<Offer
 
   claim if quotes.have_distinct_ids(places) { trips.has_no_repeats(result) }
 
-  (start, end) = (request.stay.start + shift_days, request.stay.end + shift_days)
-  stay = calendar.on_sale(start, end, request.today) else return []
+  stay = request.shifted(shift_days) else return []
   quotes.legs_at(places, request.party, stay).map(leg => offers.whole(leg, shift_days))
 }
 

@@ -54,6 +54,15 @@ test "dates move no further than was asked, and never off sale" {
   expect found(late, Request { ..ten_nights, today: 22 - calendar.nights_on_sale }).is_empty()
 }
 
+test "a stay may begin on the earliest check-in or end on the latest check-out, but no further" {
+  places = [free_only(open_place(1), 7, 17), free_only(open_place(2, meters: 9000), 13, 23)]
+  both = Request { ..ten_nights, earliest_check_in: 7, latest_check_out: 23 }
+  expect found(places, both) == ["1:7-17", "2:13-23"]
+  expect found(places, Request { ..both, earliest_check_in: 8, limit: 1 }) == ["2:13-23"]
+  expect found(places, Request { ..both, latest_check_out: 22 }) == ["1:7-17"]
+  expect found(places, Request { ..both, max_shift_days: 2 }).is_empty()
+}
+
 test "a pair is offered once, moving on the cheapest day that both hosts allow" {
   first = free_only(open_place(1, cents: 50), 10, 17)
   var second = free_only(open_place(2), 13, 20)
@@ -124,6 +133,8 @@ fn random_request(edit rng: random.Rng, spacing: Int) -> Request {
     // The stay is near the first night on sale, or near the last.
     today: if rng.below(2) == 0 { rng.below(11) } else { stay.end - 1095 + rng.below(9) },
     max_shift_days: rng.below(8),
+    earliest_check_in: if rng.below(3) == 0 { stay.start - rng.below(9) } else { none },
+    latest_check_out: if rng.below(3) == 0 { stay.end + rng.below(9) } else { none },
     max_move_km: rng.below(if spacing == 500 { 7 } else { 26 }),
     limit: if rng.below(8) == 0 { 100 } else { 1 + rng.below(12) },
   }

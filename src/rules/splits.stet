@@ -12,7 +12,7 @@ import ./trips { Trip }
 // with the day of the move that ranks best.
 pub fn best_splits(places: [Place], request: Request) -> List<Offer> {
   proved require request.party.is_suited_by(places)
-  require request.is_on_sale()
+  require request.allows_own_stay()
   claim every offer in result { offer.answers(request, places) }
   claim trips.has_no_repeats(result) and every offer in result { offer.shift_days == 0 }
   claim settles_moves_before(result, places, request, request.stay.end)

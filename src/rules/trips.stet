@@ -7,13 +7,9 @@ import ./quotes { Place }
 // A trip at one place has its id twice. `score` is the total, marked up as README.md says.
 pub spec data Trip { first_id: Int, last_id: Int, shift_days: Int, score: Int }
 
-// The place takes the whole trip on these dates, which are near enough to the ones asked for.
+// The place takes the whole trip on these dates, which the request allows.
 pub spec fn can_stay(request: Request, place: Place, stay: Span) -> Bool {
-  stay.end - stay.start == request.stay.end - request.stay.start
-    and -request.max_shift_days <= stay.start - request.stay.start <= request.max_shift_days
-    and request.today <= stay.start
-    and stay.end <= request.today + 1095
-    and place.takes(request.party, stay)
+  request.allows(stay) and place.takes(request.party, stay)
 }
 
 pub spec fn whole(request: Request, place: Place, stay: Span) -> Trip {
