@@ -12,6 +12,7 @@ import server/scenarios {
 import server/test_db
 import server/two_worlds
 import ./comparison
+import ./plain_service
 import ./rules/geo
 
 with scenarios
@@ -589,6 +590,136 @@ test "a split stay can be booked as it was offered, and is then no longer offere
   })
 }
 
+// ## Splits on shifted dates
+// These search for the ten nights from Thursday, July 8, and count their days from it.
+
+const thursday = 8
+
+fn open_only(host: TestClient, id: Int, nights: (Int, Int)) {
+  expect set_nights(host, id, 1, 31, `"is_closed": true`).status() == 204
+  (first, last) = (thursday + nights.0, thursday + nights.1)
+  expect set_nights(host, id, first, last, `"is_closed": false`).status() == 204
+}
+
+// Each has its first and its last open night. Returns their hosts.
+fn open_attic_and_barn(attic: (Int, Int), barn: (Int, Int)) -> (TestClient, TestClient) {
+  (ann, bo) = add_attic_and_barn()
+  open_only(ann, 1, attic)
+  open_only(bo, 2, barn)
+  (ann, bo)
+}
+
+fn ten_nights(client: TestClient, more: Str = "") -> List<Text> {
+  reply = search(client, thursday, thursday + 10, more)
+  json.decode<List<plain_service.Offer>>(reply.json_at("offers")).map(offer => {
+    stays = offer.stays.map(half => {
+      "{half.name else ""} {half.check_in.day - thursday}..{half.check_out.day - thursday}"
+    })
+
+    price = "{offer.total_cents} {offer.departure_percent}%"
+    "{offer.kind} {offer.shift_days}: {stays.join(", ")}, {price}"
+  })
+}
+
+const two_days_later: Text = "shifted_split 2: Attic 2..8, Barn 8..12, 115000 22%"
+
+test "a pair is offered on its best shifted dates alone, and is booked and canceled like any split" {
+  with_server(() => {
+    _ = open_attic_and_barn(attic: (2, 7), barn: (6, 14))
+    cy = add_member("cy")
+    expect ten_nights(cy) == [two_days_later]
+
+    reply = search(cy, thursday, thursday + 10)
+    expect 2222 <= reply.int_at("offers.0.move_meters") <= 2226
+    booked = book(cy, json.decode<List<WantedStay>>(reply.json_at("offers.0.stays")), 115_000)
+    expect booked.status() == 201
+    expect json.decode<List<WantedStay>>(booked.json_at("stays"))
+      == [stay(1, 10, 16), stay(2, 16, 20)]
+    expect ten_nights(cy).is_empty()
+    expect cy.delete("/bookings/1").status() == 204 and ten_nights(cy) == [two_days_later]
+  })
+}
+
+test "a shifted split keeps to the latest check-out and to max_shift_days" {
+  with_server(() => {
+    (ann, _) = open_attic_and_barn(attic: (2, 7), barn: (6, 14))
+    expect ten_nights(ann, "&latest_check_out={july(thursday + 12)}") == [two_days_later]
+    expect ten_nights(ann, "&latest_check_out={july(thursday + 11)}").is_empty()
+    expect ten_nights(ann, "&latest_check_out={july(thursday + 20)}&max_shift_days=1").is_empty()
+    for (name, days) in [("latest_check_out", 9), ("earliest_check_in", 1)] {
+      reply = search(ann, thursday, thursday + 10, "&{name}={july(thursday + days)}")
+      expect reply.status() == 400 and reply.text_at("code") == "bad_dates"
+    }
+  })
+}
+
+test "each half of a shifted split keeps its host's rules, on the shifted dates" {
+  with_server(() => {
+    (ann, bo) = open_attic_and_barn(attic: (2, 7), barn: (6, 14))
+    expect book(ann, [stay(2, thursday + 13, thursday + 15)], 28_000).status() == 201
+    expect ann.patch("/listings/1", `{"arrival_days": ["sunday"]}`).status() == 200
+    expect bo.patch("/listings/2", `{"min_nights": 6}`).status() == 200
+    expect ten_nights(bo) == ["shifted_split 3: Attic 3..7, Barn 7..13, 119000 27%"]
+    expect bo.patch("/listings/2", `{"cleaning_days": 1}`).status() == 200
+    expect ten_nights(bo).is_empty()
+  })
+}
+
+test "a pair's split stays, and its shifted split is offered too only if it ranks ahead" {
+  with_server(() => {
+    (ann, bo) = open_attic_and_barn(attic: (-3, 5), barn: (6, 14))
+    expect ten_nights(ann) == ["split 0: Attic 0..6, Barn 6..10, 115000 12%"]
+
+    expect set_nights(bo, 2, thursday + 9, thursday + 9, `"nightly_cents": 40000`).status() == 204
+    earlier: Text = "shifted_split -1: Attic -1..6, Barn 6..9, 113000 17%"
+    as_requested: Text = "split 0: Attic 0..6, Barn 6..10, 143000 12%"
+    expect ten_nights(ann) == [earlier, as_requested]
+    expect ten_nights(ann, "&limit=1") == [earlier]
+    expect ten_nights(ann, "&limit=1&earliest_check_in={july(thursday)}") == [as_requested]
+  })
+}
+
+test "nobody is asked to move on dates when one of the two would take the whole trip" {
+  with_server(() => {
+    (ann, bo) = open_attic_and_barn(attic: (1, 7), barn: (1, 10))
+    expect ten_nights(ann) == ["shifted 1: Barn 1..11, 124000 5%"]
+
+    open_only(ann, 1, (1, 10))
+    open_only(bo, 2, (6, 10))
+    expect ten_nights(ann) == ["shifted 1: Attic 1..11, 103000 5%"]
+
+    // On other dates, they're still a pair.
+    open_only(bo, 2, (6, 14))
+    expect ten_nights(ann) == [
+      "shifted 1: Attic 1..11, 103000 5%",
+      "shifted_split 2: Attic 2..11, Barn 11..12, 109000 22%",
+    ]
+  })
+}
+
+test "a third listing that takes the shifted dates doesn't hide a split on them" {
+  with_server(() => {
+    (ann, _) = open_attic_and_barn(attic: (1, 7), barn: (6, 10))
+    villa = listing_body("Villa", `"min_nights": 10`).replace("10000", "20000").replace("3000", "0")
+    open_only(ann, ann.post("/listings", villa).int_at("id"), (1, 10))
+    expect ten_nights(ann) == [
+      "shifted_split 1: Attic 1..8, Barn 8..11, 113000 17%",
+      "shifted 1: Villa 1..11, 200000 5%",
+    ]
+  })
+}
+
+test "of a pair's shifts that tie, the earlier is offered, unless the traveler can't go then" {
+  with_server(() => {
+    (ann, bo) = open_attic_and_barn(attic: (-3, 4), barn: (5, 14))
+    expect ann.patch("/listings/1", `{"arrival_days": ["wednesday", "friday"]}`).status() == 200
+    expect bo.patch("/listings/2", `{"nightly_cents": 10000}`).status() == 200
+    expect ten_nights(ann) == ["shifted_split -1: Attic -1..5, Barn 5..9, 107000 17%"]
+    expect ten_nights(ann, "&earliest_check_in={july(thursday)}")
+      == ["shifted_split 1: Attic 1..5, Barn 5..11, 107000 17%"]
+  })
+}
+
 // ## The edges of what's loaded
 
 test "the area reaches exactly its radius, in every direction" {
@@ -694,8 +825,8 @@ test "a long comparison meets every kind of offer, and of answer to a booking" {
   with_server(() => {
     seen = comparison.run(add_member("ann"), add_member("bo"), :last_on_sale, seed: 1, steps: 1000)
     expected = """
-      exact shifted split accepted_1 accepted_2 not_on_sale not_found unsuitable booked cleaning
-      closed no_arrival too_short not_consecutive same_listing too_far price_changed
+      exact shifted split shifted_split accepted_1 accepted_2 not_on_sale not_found unsuitable booked
+      cleaning closed no_arrival too_short not_consecutive same_listing too_far price_changed
       """
     for outcome in expected.words() { expect seen.has(outcome) }
   })

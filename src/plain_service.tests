@@ -246,7 +246,7 @@ fn Service.offer(self, found: model.Found, request: Request) -> Offer {
   shift_days = found.stays[0].1 - request.stay.start
   Offer {
     kind: if found.stays.size == 2 {
-      "split"
+      if shift_days == 0 { "split" } else { "shifted_split" }
     } else if shift_days == 0 {
       "exact"
     } else {

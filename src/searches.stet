@@ -106,7 +106,14 @@ fn check_names(call: http.Request) {
   }
 }
 
-type Kind = exact | shifted | split
+type Kind = exact | shifted | split | shifted_split
+
+table kind_of(is_shifted: Bool, is_split: Bool) -> Kind {
+  false | false => :exact
+  true  | false => :shifted
+  false | true  => :split
+  true  | true  => :shifted_split
+}
 
 data StayView {
   listing_id: Int,
@@ -208,7 +215,7 @@ spec fn OfferView.shows(self, offer: Offer, places: [Place]) -> Bool {
     and @shift_days == offer.shift_days
     and @departure_percent == offer.rank.departure_percent
     and if offer.quote.second is some(second) {
-      @kind == :split
+      @kind == (if @shift_days == 0 { Kind.split } else { Kind.shifted_split })
         and @move_meters == first.position.meters_to(second.position)
         and @stays.size == 2
         and @stays[0].shows(first, places)
@@ -227,7 +234,7 @@ fn offer_view(offer: Offer, places: [Place]) -> OfferView {
   move_meters =
     offer.quote.second.map(second => offer.quote.first.position.meters_to(second.position))
   OfferView {
-    kind: if offer.is_exact() { :exact } else if move_meters is none { :shifted } else { :split },
+    kind: kind_of(offer.shift_days != 0, move_meters is not none),
     total_cents: offer.quote.total_cents,
     shift_days: offer.shift_days,
     move_meters,

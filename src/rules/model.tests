@@ -43,11 +43,14 @@ pub fn meters_between(a: Position, b: Position) -> F64 {
 
 pub fn whole_meters(meters: F64) -> Int { meters.floor().to_int() else panic("it's on the Earth") }
 
-fn best_split(first: Place, second: Place, request: Request) -> Found? {
+fn best_split(first: Place, second: Place, request: Request, shift: Int) -> Found? {
   meters = meters_between(first.position, second.position)
   if first.id == second.id or meters > F64(request.max_move_km * 1000) { return none }
 
-  (start, end) = (request.stay.start, request.stay.end)
+  (start, end) = (request.stay.start + shift, request.stay.end + shift)
+  if total_at(first, request, start, end) is not none { return none }
+  if total_at(second, request, start, end) is not none { return none }
+
   var best: Found? = none
   for day in start + 1..end {
     before = total_at(first, request, start, day) else continue
@@ -56,11 +59,34 @@ fn best_split(first: Place, second: Place, request: Request) -> Found? {
     best = Found {
       stays: [(first.id, start, day), (second.id, day, end)],
       total_cents: before + after,
-      departure_percent: 10 + whole_meters(meters) / 1000,
+      departure_percent: 5 * shift.abs() + 10 + whole_meters(meters) / 1000,
     }
   }
 
   best
+}
+
+fn Found.rank(self) -> (Int, Int, Int, List<Int>) {
+  (
+    @total_cents * (100 + @departure_percent),
+    @departure_percent,
+    @stays[0].1,
+    @stays.map(stay => stay.0),
+  )
+}
+
+fn splits_of(first: Place, second: Place, request: Request) -> List<Found> {
+  var shifted = List<Found>()
+  for shift in -request.max_shift_days..=request.max_shift_days {
+    if shift != 0 and best_split(first, second, request, shift) is some(found) {
+      shifted.push(found)
+    }
+  }
+
+  shifted.sort_by(each => each.rank())
+  shifted.truncate(1)
+  as_requested = best_split(first, second, request, 0) else return shifted
+  shifted.filter(each => each.rank() < as_requested.rank()) + [as_requested]
 }
 
 pub fn search(places: [Place], request: Request) -> List<Found> {
@@ -78,21 +104,14 @@ pub fn search(places: [Place], request: Request) -> List<Found> {
   }
 
   for first in places {
-    found += places.filter_map(second => best_split(first, second, request))
+    found += places.flat_map(second => splits_of(first, second, request))
   }
 
   if found.any(each => each.departure_percent == 0) {
     found.retain(each => each.departure_percent == 0)
   }
 
-  found.sort_by(
-    each => (
-      each.total_cents * (100 + each.departure_percent),
-      each.departure_percent,
-      each.stays[0].1,
-      each.stays.map(stay => stay.0),
-    )
-  )
+  found.sort_by(each => each.rank())
   found.truncate(request.limit)
   found
 }

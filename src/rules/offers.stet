@@ -75,18 +75,26 @@ pub data Rank is Ordered {
   first_check_out: Day,
 }
 
+// Two listings in one order show only their best shifted split, and their best on the requested
+// dates. The second can hide the first, but a shifted split never hides one that isn't.
+pub fn Rank.hides(self, other: Rank) -> Bool {
+  @listing_ids == other.listing_ids
+    and (@shift_days == 0 or other.shift_days != 0)
+    and self <= other
+}
+
 // `shift_days` is negative if the trip is earlier than was asked.
 pub type Offer { pub readonly quote: Quote, pub readonly shift_days: Int, pub readonly rank: Rank }
-  claim @quote.second is none or @shift_days == 0
   claim @rank.departure_percent >= 0 and @rank.shift_days == @shift_days
   claim @rank.score == @quote.total_cents * (100 + @rank.departure_percent)
   claim @rank.listing_ids == (@quote.first.listing_id, (@quote.second else @quote.first).listing_id)
   claim @rank.departure_percent
-    == if @quote.second is some(second) {
-      10 + @quote.first.position.meters_to(second.position) / 1000
-    } else {
-      5 * max(@shift_days, -@shift_days)
-    }
+    == 5 * max(@shift_days, -@shift_days)
+      + if @quote.second is some(second) {
+        10 + @quote.first.position.meters_to(second.position) / 1000
+      } else {
+        0
+      }
 
 pub fn whole(leg: Leg, shift_days: Int) -> Offer {
   quote = quotes.whole(leg)
@@ -102,20 +110,21 @@ pub fn whole(leg: Leg, shift_days: Int) -> Offer {
   Offer { quote, shift_days, rank }
 }
 
-pub fn split(first: Leg, second: Leg) -> Offer {
+pub fn split(first: Leg, second: Leg, shift_days: Int) -> Offer {
   proved require quotes.split_refusal(first, second) is none
 
-  rank = split_rank(first, second, first.position.meters_to(second.position) / 1000)
-  Offer { quote: quotes.split(first, second), shift_days: 0, rank }
+  rank = split_rank(first, second, shift_days, first.position.meters_to(second.position) / 1000)
+  Offer { quote: quotes.split(first, second), shift_days, rank }
 }
 
 // The rank that these halves would have, if they were this many whole kilometers apart.
-pub fn split_rank(first: Leg, second: Leg, move_km: Int) -> Rank {
-  departure_percent = percent_for_moving + percent_per_km_moved * move_km
+pub fn split_rank(first: Leg, second: Leg, shift_days: Int, move_km: Int) -> Rank {
+  departure_percent =
+    percent_per_shifted_day * shift_days.abs() + percent_for_moving + percent_per_km_moved * move_km
   Rank {
     score: (first.total_cents() + second.total_cents()) * (100 + departure_percent),
     departure_percent,
-    shift_days: 0,
+    shift_days,
     listing_ids: (first.listing_id, second.listing_id),
     first_check_out: first.span.end,
   }
@@ -128,10 +137,9 @@ pub spec fn Offer.answers(self, request: Request, places: [Place]) -> Bool {
   @quote.first.span.start == request.stay.start + @shift_days
     and last.span.end == request.stay.end + @shift_days
     and request.allows(@quote.span())
-    and (@quote.second is none or @shift_days == 0)
     and @quote.first.position.is_within(last.position, request.max_move_km * 1000)
     and any place in places { @quote.first.is_at(place, request.party) }
     and any place in places { last.is_at(place, request.party) }
 }
 
-pub fn Offer.is_exact(self) -> Bool { @shift_days == 0 and @quote.second is none }
+pub spec fn Offer.is_exact(self) -> Bool { @shift_days == 0 and @quote.second is none }

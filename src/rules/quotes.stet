@@ -122,6 +122,21 @@ pub fn legs_at(places: [Place], party: Party, stay: Span) -> List<Leg> {
   legs
 }
 
+// The same for one half of a split stay. A place that allows the whole trip has no leg, since
+// nobody is asked to move for nothing.
+pub fn halves_at(places: [Place], party: Party, half: Span, trip: Span) -> List<Leg> {
+  proved require party.is_suited_by(places)
+
+  var legs = List<Leg>()
+  for place in places {
+    if place.calendar.refusal(half) is none and place.calendar.refusal(trip) is not none {
+      legs.push(place.leg(party, half))
+    }
+  }
+
+  legs
+}
+
 // Two places are nearby up to this distance. A search may ask for less.
 pub const max_move_km = 25
 

@@ -167,6 +167,26 @@ test "a stay of any kind may have the first night on sale, or the last" {
   expect found(late, Request { ..ten_nights, today: 23 - 1095 }) == ["1:13-23"]
 }
 
+test "a shifted split may have the first night on sale or the last, but none beyond them" {
+  early = [free_only(open_place(1), 7, 15), free_only(open_place(2), 15, 17)]
+  expect found(early, Request { ..ten_nights, today: 7 }) == ["1:7-15 2:15-17"]
+  expect found(early, Request { ..ten_nights, today: 8 }).is_empty()
+
+  late = [free_only(open_place(1), 13, 22), free_only(open_place(2), 22, 23)]
+  expect found(late, Request { ..ten_nights, today: 23 - 1095 }) == ["1:13-22 2:22-23"]
+  expect found(late, Request { ..ten_nights, today: 22 - 1095 }).is_empty()
+}
+
+// 1,100 at 15% ties with 1,150 at 10%.
+test "a shifted split that only ties with its pair's split isn't offered" {
+  var first = free_only(open_place(1, cents: 115), 9, 15)
+  second = free_only(open_place(2, cents: 115), 15, 20)
+  first.calendar.nights[9].cents = 65
+  expect found([first, second]) == ["1:10-15 2:15-20"]
+  first.calendar.nights[9].cents = 64
+  expect found([first, second]) == ["1:9-15 2:15-19", "1:10-15 2:15-20"]
+}
+
 test "among equal halves the lowest id wins, whatever order the places come in" {
   seconds = [5, 9, 2].map(id => free_only(open_place(id), 15, 20))
   places = seconds + [free_only(open_place(1), 10, 15)]

@@ -8,24 +8,37 @@ import ./offers { Offer, Rank, Request }
 import ./quotes { Leg, Party, Place }
 import ./trips { Trip }
 
-// Returns at most `request.limit` offers, best first. Two places are offered once in each order,
-// with the day of the move that ranks best.
+// Returns at most `request.limit` offers, best first, of which none hides another.
 pub fn best_splits(places: [Place], request: Request) -> List<Offer> {
   proved require request.party.is_suited_by(places)
-  require request.allows_own_stay()
   claim every offer in result { offer.answers(request, places) }
-  claim trips.has_no_repeats(result) and every offer in result { offer.shift_days == 0 }
+  claim trips.has_no_repeats(result)
   claim settles_moves_before(result, places, request, request.stay.end)
 
+  // The requested dates have to go first. Otherwise a split on them could hide two that were kept,
+  // and leave room for one that had been dropped.
   var best = List<Offer>()
-  for move_day in request.stay.start + 1..request.stay.end {
+  try_dates(edit best, places, request, 0)
+  for days in 1..request.max_shift_days + 1 {
+    try_dates(edit best, places, request, -days)
+    try_dates(edit best, places, request, days)
+  }
+
+  best
+}
+
+// Tries each day to move, on the dates that are shifted by this many days.
+fn try_dates(edit best: List<Offer>, places: [Place], request: Request, shift_days: Int) {
+  proved require request.party.is_suited_by(places)
+
+  stay = request.shifted(shift_days) else return
+  for move_day in stay.start + 1..stay.end {
     // Each split that moves on an earlier day is on the list, or has been beaten.
     invariant is_shortlist(best, request.limit)
       and settles_moves_before(best, places, request, move_day)
 
-    firsts =
-      cheapest_first(places, request.party, Span { start: request.stay.start, end: move_day })
-    seconds = cheapest_first(places, request.party, Span { start: move_day, end: request.stay.end })
+    firsts = cheapest_first(places, request.party, Span { start: stay.start, end: move_day }, stay)
+    seconds = cheapest_first(places, request.party, Span { start: move_day, end: stay.end }, stay)
     spec before = best
     for at, first in firsts {
       invariant every i in 0..at {
@@ -37,8 +50,6 @@ pub fn best_splits(places: [Place], request: Request) -> List<Offer> {
 
     proof day_is_settled(before, best, places, request, move_day, firsts, seconds)
   }
-
-  best
 }
 
 pub spec fn settles_moves_before(
@@ -59,16 +70,16 @@ pub spec fn settles_moves_before(
 }
 
 // Ties are in order of id, as they are in a Rank, which `try_partners` relies on to stop early.
-fn cheapest_first(places: [Place], party: Party, stay: Span) -> List<Leg> {
+fn cheapest_first(places: [Place], party: Party, half: Span, stay: Span) -> List<Leg> {
   proved require party.is_suited_by(places)
   claim is_cheapest_first(result)
   claim every leg in result {
-    leg.span == stay and any place in places { leg.is_at(place, party) }
+    leg.span == half and any place in places { leg.is_at(place, party) }
   }
 
-  claim has_every_leg(result, places, party, stay)
+  claim has_every_leg(result, places, party, half)
 
-  quotes.legs_at(places, party, stay).sorted_by(leg => (leg.total_cents(), leg.listing_id))
+  quotes.halves_at(places, party, half, stay).sorted_by(leg => (leg.total_cents(), leg.listing_id))
 }
 
 // Each of `seconds` costs at least as much as the one before, so it has to be at least as near to
@@ -79,8 +90,9 @@ fn try_partners(edit best: List<Offer>, first: Leg, seconds: [Leg], request: Req
   claim every second in seconds { is_done(best, first, second, request) }
   claim only_adds_partners(old best, best, first, seconds, request)
 
+  shift_days = first.span.start - request.stay.start
   cheap_enough = seconds.partition_point(
-    second => has_room(best, offers.split_rank(first, second, 0), request.limit)
+    second => has_room(best, offers.split_rank(first, second, shift_days, 0), request.limit)
   )
   var reach_km: Int = request.max_move_km
   var max_squared = max_squared_meters(request, reach_km)
@@ -98,7 +110,11 @@ fn try_partners(edit best: List<Offer>, first: Leg, seconds: [Leg], request: Req
 
     proof out_of_reach(first, second, reach_km)
     if first.position.squared_meters_to(second.position) > max_squared { continue }
-    while not has_room(best, offers.split_rank(first, second, reach_km), request.limit) {
+    while not has_room(
+      best,
+      offers.split_rank(first, second, shift_days, reach_km),
+      request.limit,
+    ) {
       invariant are_done_except(best, first, seconds, request, at, cheap_enough, reach_km)
 
       proof dearer_partners_lose(best, request.limit, first, seconds, at, reach_km)
@@ -108,7 +124,7 @@ fn try_partners(edit best: List<Offer>, first: Leg, seconds: [Leg], request: Req
     }
 
     if quotes.split_refusal(first, second) is none {
-      keep(edit best, offers.split(first, second), request.limit)
+      keep(edit best, offers.split(first, second, shift_days), request.limit)
     }
   }
 }
@@ -124,7 +140,7 @@ fn has_room(best: [Offer], rank: Rank, limit: Int) -> Bool {
   best.size < limit or rank < best[best.size - 1].rank
 }
 
-// Adds the offer in its place, unless the same pair is there already with a better day to move.
+// Adds the offer in its place, unless one that's there hides it, and drops any that it hides.
 fn keep(edit best: List<Offer>, take offer: Offer, limit: Size) {
   proved require is_shortlist(best, limit) and offer.quote.second is not none
   claim is_shortlist(best, limit)
@@ -142,10 +158,8 @@ fn keep(edit best: List<Offer>, take offer: Offer, limit: Size) {
   }
 
   if not has_room(best, offer.rank, limit) { return }
-  if best.find_where(kept => kept.rank.listing_ids == offer.rank.listing_ids) is some(at) {
-    if best[at].rank < offer.rank { return }
-    _ = best.remove(at)
-  }
+  if best.any(kept => kept.rank.hides(offer.rank)) { return }
+  if best.find_where(kept => offer.rank.hides(kept.rank)) is some(at) { _ = best.remove(at) }
 
   prove every trip: Trip {
     if trip.is_in(old best) { trip.is_in(best) or trip.is_offered_as(offer) }
