@@ -173,7 +173,18 @@ fn find_offers(call: http.Request, query: Search, request: Request) -> Results {
 
   // The database's connection is given back before the search, which can take a while.
   places = db.snapshot(tx => load_candidates(edit tx, query, request))
-  found = call.compute(() => search.best_offers(places, request))
+  found = call.compute(() => {
+    if search.is_too_broad(places, request) {
+      fail error.new(
+        422,
+        "Too many listings match to try splits on all of these dates, so narrow the search.",
+        code: "too_broad",
+      )
+    }
+
+    search.best_offers(places, request)
+  })
+
   Results { offers: found.map(offer => offer_view(offer, places)) }
 }
 

@@ -7,11 +7,16 @@ from service import add_member, call, day, ok, search_path, server, set_nights
 from towns import fill, search_and_book, timed
 
 with server():
-    host, listing = fill(is_hardest=False)
+    host, listings = fill(is_hardest=False)[-1]
+    listing = listings[-1]
     assert len(ok(host, "GET", "/listings")["items"]) == 100
 
     traveler = add_member("traveler")
     search_and_book(traveler)
+
+    # Nothing takes these 90 nights, and there are too many pairs to try on other dates.
+    status, reply = call(traveler, "GET", search_path(0, 90, "&radius_km=100&max_shift_days=1"))
+    assert status == 422 and reply["code"] == "too_broad", reply
 
     # The longest calendar, at the highest price.
     set_nights(host, listing, -28, 1063, nightly_cents=10_000_000_000, min_nights=1)
@@ -28,4 +33,4 @@ with server():
     details = {"name": "One more", "latitude": 43, "longitude": 5, "max_guests": 2, "nightly_cents": 1}
     assert call(host, "POST", "/listings", details)[1]["code"] == "too_many_listings"
     ok(traveler, "POST", "/listings", details)
-    assert call(traveler, "GET", search_path(0, 90, "&radius_km=100"))[1]["code"] == "too_broad"
+    assert call(traveler, "GET", search_path(0, 90, "&radius_km=100&max_shift_days=0"))[1]["code"] == "too_broad"

@@ -16,7 +16,7 @@ def timed(label, token, path):
 
 
 def fill(is_hardest):
-    """Adds ten hosts with 1,000 listings each, and returns the last host and their last listing.
+    """Adds ten hosts with 1,000 listings each, and returns each host's token and listings.
 
     There are two towns, 17 km apart. One lacks the trip's last night and the other its first, so
     a search measures nearly every pair on each day that a move could be. At its hardest, that's any
@@ -26,16 +26,18 @@ def fill(is_hardest):
     def add_host(number):
         host = add_member(f"host {number}")
         latitude, closed_night = [(43, 89), (43.15, 0)][number % 2]
+        listings = []
         for at in range(1000):
             terms = {} if is_hardest else {"nightly_cents": 10_000 + at, "min_nights": 40}
             listing = add_listing(host, latitude=latitude + at / 1e6, amenities=AMENITIES, **terms)
             if is_hardest:
                 set_nights(host, listing, -7, 96, nightly_cents=10_000 + at)
             set_nights(host, listing, closed_night, closed_night, is_closed=True)
-        return host, listing
+            listings.append(listing)
+        return host, listings
 
     with ThreadPoolExecutor(5) as pool:
-        return list(pool.map(add_host, range(10)))[-1]
+        return list(pool.map(add_host, range(10)))
 
 
 def check_search(label, traveler, check_in, check_out, more, kind):

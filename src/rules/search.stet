@@ -4,6 +4,33 @@ import ./offers { Offer, Request }
 import ./quotes { Place }
 import ./splits
 import ./trips { Trip }
+import ./units
+
+// At worst, finding splits measures every pair of places, for each day to move on each set of
+// dates. This much of that takes seconds (slow/hardest_search.py).
+const max_split_work = 10_000_000_000
+
+// Returns whether the search needs splits, and finding them could take too long.
+pub fn is_too_broad(places: [Place], request: Request) -> Bool {
+  require request.stay.nights() <= units.max_stay_nights
+  claim if result {
+    places.size > 2000 and not any place in places { request.fits(place) }
+  }
+
+  claim if result and places.size <= 10_000 {
+    request.max_shift_days > 0 and (request.stay.nights() > 14 or request.max_shift_days > 3)
+  }
+
+  var check_in_dates = 0
+  for shift_days in -request.max_shift_days..request.max_shift_days + 1 {
+    if request.shifted(shift_days) is not none { check_in_dates += 1 }
+  }
+
+  places.size * places.size * request.stay.nights() * check_in_dates > max_split_work
+    and not places.any(
+      place => place.calendar.refusal(request.stay) is none and place.suits(request.party)
+    )
+}
 
 // Each place's calendar has to cover the request's window.
 pub fn best_offers(places: [Place], request: Request) -> List<Offer> {

@@ -195,6 +195,39 @@ test "among equal halves the lowest id wins, whatever order the places come in" 
 
 // ## Work
 
+fn full_town(listings: Size) -> List<Place> {
+  var place = free_only(open_place(0), 0, 0)
+  place.calendar.nights = List.filled(110, place.calendar.nights[0])
+  List.filled_by(listings, id => Place { ..place, id })
+}
+
+test "a search is too broad from one listing more than its nights and its dates allow" {
+  for (nights, max_shift_days, most) in [
+    (90, 7, 2721),
+    (90, 3, 3984),
+    (14, 7, 6900),
+    (15, 3, 9759),
+  ] {
+    request = Request { ..ten_nights, stay: span(10, 10 + nights), max_shift_days }
+    places = full_town(most + 1)
+    expect is_too_broad(places, request) and not is_too_broad(places[1..], request)
+  }
+}
+
+test "fewer dates or an exact offer keep a search from being too broad" {
+  var places = full_town(10_000)
+  request = Request { ..ten_nights, max_shift_days: 7 }
+  expect is_too_broad(places, Request { ..request, earliest_check_in: 7 })
+  expect not is_too_broad(places, Request { ..request, earliest_check_in: 8 })
+  expect not is_too_broad(places, Request { ..request, latest_check_out: 22 })
+  expect not is_too_broad(places, Request { ..request, today: 8 })
+
+  places[9999] = Place { ..open_place(9999), max_guests: 1 }
+  expect is_too_broad(places, request)
+  places[9999].max_guests = 2
+  expect not is_too_broad(places, request)
+}
+
 // Half of these lack the last night and half the first, so any day would do for a move.
 fn two_towns(meters_apart: Int) -> List<Place> {
   List.filled_by(1000, id => if id % 2 == 0 {

@@ -158,8 +158,11 @@ fn keep(edit best: List<Offer>, take offer: Offer, limit: Size) {
   }
 
   if not has_room(best, offer.rank, limit) { return }
-  if best.any(kept => kept.rank.hides(offer.rank)) { return }
-  if best.find_where(kept => offer.rank.hides(kept.rank)) is some(at) { _ = best.remove(at) }
+  rival = best.find_where(kept => kept.rank.hides(offer.rank) or offer.rank.hides(kept.rank))
+  if rival is some(at) {
+    if best[at].rank.hides(offer.rank) { return }
+    _ = best.remove(at)
+  }
 
   prove every trip: Trip {
     if trip.is_in(old best) { trip.is_in(best) or trip.is_offered_as(offer) }
