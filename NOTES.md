@@ -41,4 +41,4 @@ None.
 - A host may have 1,000 listings, and a traveler 100 upcoming bookings.
 - Every write that has an `Idempotency-Key` counts toward `KEYS_PER_DAY`, even a retry or one that's refused. Past that, such a write gets 429, even if an earlier try was saved. Writes without a key aren't limited, and a restart resets the count.
 - A search is answered in full or refused with `too_broad`, and never cut short. One that matches over 10,000 listings is refused. Short of that, it's never refused if it matches at most 2,000, or has at most 14 nights and `max_shift_days` of at most 3, or has `max_shift_days=0`.
-- Each copy of the server runs six searches at a time, at most two of them for one member, and one that has waited 15 seconds gets 429.
+- Each copy of the server runs six searches at a time, at most two of them for one member, and one that has waited 15 seconds gets 429. So does one that a crowded server or a slow database keeps from finishing in its 30 seconds.

@@ -1061,6 +1061,18 @@ test "a search that has waited 15 seconds for a turn is told that the server is 
   })
 }
 
+test "a search that runs out of time after it gets its turn is told that the server is busy" {
+  with_server(() => {
+    ann = add_member("ann")
+    copy_listing(add_listing(ann, "Attic"), 9000)
+    set_peer("sql", :slow(400ms))
+    began = Clock.monotonic()
+    reply = search(ann, 1, 3)
+    expect reply.status() == 429 and reply.text_at("code") == "busy"
+    expect Clock.monotonic() - began >= 29s
+  })
+}
+
 fn with_three_keys_a_day(scene: fn()) {
   test_db.run(main, database.Migrations.steps, settings: ["KEYS_PER_DAY=3"], scene)
 }

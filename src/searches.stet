@@ -2,6 +2,7 @@
 import error
 import format
 import json { Json }
+import tasks
 import time { Date }
 import url
 import server/db
@@ -32,6 +33,10 @@ const max_searches_at_once = 6
 
 // A member's other searches wait, so that they can't take every turn.
 const max_searches_per_member = 2
+
+// A hard search that waited for its turn can run out of time. It's stopped this much sooner, so
+// that it's refused as busy and doesn't end in a server error.
+const time_to_refuse = 500ms
 
 type RadiusKm = Int where 1 <= it <= 100
 
@@ -157,8 +162,17 @@ fn search_stays(_: SignedIn<Text>, call: http.Request, query: Search) -> Results
     () => max_searches_at_once,
     15s,
     max_per_tenant: max_searches_per_member,
-    () => find_offers(call, query, request),
-  ) else fail error.new(429, "Too many searches are waiting.", code: "busy")
+    () => tasks.limit_waits(tasks.deadline_left() - time_to_refuse, () => {
+      find_offers(call, query, request) catch e {
+        if tasks.is_canceled() { fail busy() }
+        fail e
+      }
+    }),
+  ) else fail busy()
+}
+
+fn busy() -> error.Error {
+  error.new(429, "Too many searches are waiting.", code: "busy")
 }
 
 fn find_offers(call: http.Request, query: Search, request: Request) -> Results {
