@@ -131,7 +131,8 @@ pub fn split_rank(first: Leg, second: Leg, shift_days: Int, move_km: Int) -> Ran
 }
 
 // The offer has as many nights as were asked for, on dates that are allowed, and each of its legs
-// is at one of these places, by that place's rules and prices.
+// is at one of these places, by that place's rules and prices. Neither place in a split would take
+// the whole trip.
 pub spec fn Offer.answers(self, request: Request, places: [Place]) -> Bool {
   last = @quote.second else @quote.first
   @quote.first.span.start == request.stay.start + @shift_days
@@ -140,6 +141,9 @@ pub spec fn Offer.answers(self, request: Request, places: [Place]) -> Bool {
     and @quote.first.position.is_within(last.position, request.max_move_km * 1000)
     and any place in places { @quote.first.is_at(place, request.party) }
     and any place in places { last.is_at(place, request.party) }
+    and (@quote.second is none
+      or (@quote.first.is_half_among(places, request.party, @quote.span())
+        and last.is_half_among(places, request.party, @quote.span())))
 }
 
 pub spec fn Offer.is_exact(self) -> Bool { @shift_days == 0 and @quote.second is none }

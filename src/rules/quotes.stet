@@ -122,10 +122,20 @@ pub fn legs_at(places: [Place], party: Party, stay: Span) -> List<Leg> {
   legs
 }
 
-// The same for one half of a split stay. A place that allows the whole trip has no leg, since
-// nobody is asked to move for nothing.
+pub spec fn Leg.is_half_among(self, places: [Place], party: Party, trip: Span) -> Bool {
+  any place in places { @is_at(place, party) and not place.calendar.allows(trip) }
+}
+
+// Like `legs_at`, for one half of a split stay. A place that allows the whole trip has no leg,
+// since nobody is asked to move for nothing.
 pub fn halves_at(places: [Place], party: Party, half: Span, trip: Span) -> List<Leg> {
   proved require party.is_suited_by(places)
+  claim every leg in result { leg.span == half and leg.is_half_among(places, party, trip) }
+  claim every place in places {
+    if place.calendar.allows(half) and not place.calendar.allows(trip) {
+      any leg in result { leg.is_at(place, party) }
+    }
+  }
 
   var legs = List<Leg>()
   for place in places {

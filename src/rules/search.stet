@@ -61,19 +61,22 @@ pub fn best_offers(places: [Place], request: Request) -> List<Offer> {
     }
   }
 
-  // If nothing fits, the same goes for a split stay, on any day that the move could be.
+  // If nothing fits, the same goes for a split stay, on any dates and with any day to move.
   claim if not any place in places { request.fits(place) } {
-    splits.settles_moves_before(result, places, request, request.stay.end)
+    splits.settles_shifts_under(result, places, request, request.max_shift_days + 1)
   }
 
-  // No room is taken up by showing an offer twice.
+  // No room is taken up by showing an offer twice, or one pair on many dates.
   claim if quotes.have_distinct_ids(places) { trips.has_no_repeats(result) }
+  claim trips.has_no_spare_shifts(result)
 
-  // A traveler is never told that there's nothing, when a shifted or a split stay would do.
+  // A traveler is never told that there's nothing, when one place or two could take the trip.
   claim if result.is_empty() {
     every place in places {
-      every stay: Span { not trips.can_stay(request, place, stay) } and every second in places {
-        every move_day: Int { not trips.can_split(request, place, second, move_day) }
+      every stay: Span {
+        not trips.can_stay(request, place, stay) and every second in places {
+          every move_day: Int { not trips.can_share(request, place, second, stay, move_day) }
+        }
       }
     }
   }
@@ -132,6 +135,7 @@ fn best_of(take found: List<Offer>, limit: Size) -> List<Offer> {
   claim trips.is_best_first(result)
   claim trips.has_ties_in_order(result)
   claim if trips.has_no_repeats(old found) { trips.has_no_repeats(result) }
+  claim if trips.has_no_spare_shifts(old found) { trips.has_no_spare_shifts(result) }
   claim every trip: Trip {
     if trip.is_settled_by(old found, limit) { trip.is_settled_by(result, limit) }
   }
@@ -183,7 +187,7 @@ spec fn has_shifts_under(found: [Offer], places: [Place], request: Request, days
 fn shifted_stays(places: [Place], request: Request) -> List<Offer> {
   proved require request.party.is_suited_by(places)
   claim every offer in result { offer.answers(request, places) }
-  claim every offer in result { offer.shift_days != 0 }
+  claim every offer in result { offer.shift_days != 0 and offer.quote.second is none }
   claim if quotes.have_distinct_ids(places) { trips.has_no_repeats(result) }
   claim has_shifts_under(result, places, request, request.max_shift_days + 1)
 

@@ -12,14 +12,19 @@ import ./trips { Trip }
 pub fn best_splits(places: [Place], request: Request) -> List<Offer> {
   proved require request.party.is_suited_by(places)
   claim every offer in result { offer.answers(request, places) }
-  claim trips.has_no_repeats(result)
-  claim settles_moves_before(result, places, request, request.stay.end)
+  claim every offer in result { offer.quote.second is not none }
+  claim trips.has_no_repeats(result) and trips.has_no_spare_shifts(result)
+  claim settles_shifts_under(result, places, request, request.max_shift_days + 1)
 
   // The requested dates have to go first. Otherwise a split on them could hide two that were kept,
   // and leave room for one that had been dropped.
   var best = List<Offer>()
   try_dates(edit best, places, request, 0)
   for days in 1..request.max_shift_days + 1 {
+    invariant is_shortlist(best, request.limit)
+      and settles_shifts_under(best, places, request, days)
+    invariant every offer in best { offer.answers(request, places) }
+
     try_dates(edit best, places, request, -days)
     try_dates(edit best, places, request, days)
   }
@@ -29,18 +34,33 @@ pub fn best_splits(places: [Place], request: Request) -> List<Offer> {
 
 // Tries each day to move, on the dates that are shifted by this many days.
 fn try_dates(edit best: List<Offer>, places: [Place], request: Request, shift_days: Int) {
-  proved require request.party.is_suited_by(places)
+  proved require request.party.is_suited_by(places) and is_shortlist(best, request.limit)
+  proved require is_ready_for(best, shift_days)
+  proved require every offer in best { offer.answers(request, places) }
+  require shift_days.abs() <= request.max_shift_days
+  claim is_shortlist(best, request.limit) and stays_settled(old best, best, request.limit)
+  claim every offer in best { offer.answers(request, places) }
+  claim every dates: Span {
+    if dates.start == request.stay.start + shift_days {
+      settles_moves_before(best, places, request, dates, dates.end)
+    }
+  }
 
   stay = request.shifted(shift_days) else return
   for move_day in stay.start + 1..stay.end {
     // Each split that moves on an earlier day is on the list, or has been beaten.
     invariant is_shortlist(best, request.limit)
-      and settles_moves_before(best, places, request, move_day)
+      and settles_moves_before(best, places, request, stay, move_day)
+    invariant stays_settled(old best, best, request.limit) and is_ready_for(best, shift_days)
+    invariant every offer in best { offer.answers(request, places) }
 
     firsts = cheapest_first(places, request.party, Span { start: stay.start, end: move_day }, stay)
     seconds = cheapest_first(places, request.party, Span { start: move_day, end: stay.end }, stay)
     spec before = best
     for at, first in firsts {
+      invariant is_shortlist(best, request.limit) and is_ready_for(best, shift_days)
+      invariant stays_settled(before, best, request.limit)
+      invariant every offer in best { offer.answers(request, places) }
       invariant every i in 0..at {
         every second in seconds { is_done(best, firsts[i], second, request) }
       }
@@ -48,21 +68,35 @@ fn try_dates(edit best: List<Offer>, places: [Place], request: Request, shift_da
       try_partners(edit best, first, seconds, request)
     }
 
-    proof day_is_settled(before, best, places, request, move_day, firsts, seconds)
+    proof day_is_settled(before, best, places, request, stay, move_day, firsts, seconds)
   }
 }
 
-pub spec fn settles_moves_before(
+pub spec fn settles_shifts_under(
   found: [Offer],
   places: [Place],
   request: Request,
+  days: Int,
+) -> Bool {
+  every stay: Span {
+    if -days < stay.start - request.stay.start < days {
+      settles_moves_before(found, places, request, stay, stay.end)
+    }
+  }
+}
+
+spec fn settles_moves_before(
+  found: [Offer],
+  places: [Place],
+  request: Request,
+  stay: Span,
   day: Int,
 ) -> Bool {
   every first in places {
     every second in places {
-      every move_day in request.stay.start..day {
-        if trips.can_split(request, first, second, move_day) {
-          trips.split(request, first, second, move_day).is_settled_by(found, request.limit)
+      every move_day in stay.start..day {
+        if trips.can_split(request, first, second, stay, move_day) {
+          trips.split(request, first, second, stay, move_day).is_settled_by(found, request.limit)
         }
       }
     }
@@ -73,11 +107,9 @@ pub spec fn settles_moves_before(
 fn cheapest_first(places: [Place], party: Party, half: Span, stay: Span) -> List<Leg> {
   proved require party.is_suited_by(places)
   claim is_cheapest_first(result)
-  claim every leg in result {
-    leg.span == half and any place in places { leg.is_at(place, party) }
-  }
+  claim every leg in result { leg.span == half and leg.is_half_among(places, party, stay) }
 
-  claim has_every_leg(result, places, party, half)
+  claim has_every_leg(result, places, party, half, stay)
 
   quotes.halves_at(places, party, half, stay).sorted_by(leg => (leg.total_cents(), leg.listing_id))
 }
@@ -86,6 +118,7 @@ fn cheapest_first(places: [Place], party: Party, half: Span, stay: Span) -> List
 // make the list. `reach_km` is the longest move that still could, in whole kilometers.
 fn try_partners(edit best: List<Offer>, first: Leg, seconds: [Leg], request: Request) {
   proved require is_shortlist(best, request.limit) and is_cheapest_first(seconds)
+  proved require is_ready_for(best, first.span.start - request.stay.start)
   claim is_shortlist(best, request.limit) and stays_settled(old best, best, request.limit)
   claim every second in seconds { is_done(best, first, second, request) }
   claim only_adds_partners(old best, best, first, seconds, request)
@@ -102,10 +135,11 @@ fn try_partners(edit best: List<Offer>, first: Leg, seconds: [Leg], request: Req
     }
   }
 
-  proof dearer_partners_lose(best, request.limit, first, seconds, cheap_enough, 0)
+  proof dearer_partners_lose(best, request, first, seconds, cheap_enough, 0)
   for at, second in seconds[..cheap_enough] {
     invariant is_shortlist(best, request.limit) and stays_settled(old best, best, request.limit)
     invariant are_done_except(best, first, seconds, request, at, cheap_enough, reach_km)
+    invariant only_adds_partners(old best, best, first, seconds, request)
     invariant max_squared == max_squared_meters(request, reach_km)
 
     proof out_of_reach(first, second, reach_km)
@@ -117,7 +151,7 @@ fn try_partners(edit best: List<Offer>, first: Leg, seconds: [Leg], request: Req
     ) {
       invariant are_done_except(best, first, seconds, request, at, cheap_enough, reach_km)
 
-      proof dearer_partners_lose(best, request.limit, first, seconds, at, reach_km)
+      proof dearer_partners_lose(best, request, first, seconds, at, reach_km)
       if reach_km == 0 { return }
       reach_km -= 1
       max_squared = max_squared_meters(request, reach_km)
@@ -143,6 +177,7 @@ fn has_room(best: [Offer], rank: Rank, limit: Int) -> Bool {
 // Adds the offer in its place, unless one that's there hides it, and drops any that it hides.
 fn keep(edit best: List<Offer>, take offer: Offer, limit: Size) {
   proved require is_shortlist(best, limit) and offer.quote.second is not none
+  proved require is_ready_for(best, offer.shift_days)
   claim is_shortlist(best, limit)
   claim every kept in best { (old best).has(kept) or kept == old offer }
   claim every trip: Trip {

@@ -20,35 +20,66 @@ pub spec fn whole(request: Request, place: Place, stay: Span) -> Trip {
   Trip { first_id: place.id, last_id: place.id, shift_days, score }
 }
 
-// These two nearby places take the nights before `move_day`, and the nights from then on.
-pub spec fn can_split(request: Request, first: Place, second: Place, move_day: Int) -> Bool {
-  request.stay.start < move_day < request.stay.end
+// The request allows these dates, and these two nearby places take the nights before `move_day`,
+// and the nights from then on.
+pub spec fn can_share(
+  request: Request,
+  first: Place,
+  second: Place,
+  stay: Span,
+  move_day: Int,
+) -> Bool {
+  request.allows(stay)
+    and stay.start < move_day < stay.end
     and first.id != second.id
     and is_near(request, first.position, second.position)
-    and first.takes(request.party, Span { start: request.stay.start, end: move_day })
-    and second.takes(request.party, Span { start: move_day, end: request.stay.end })
+    and first.takes(request.party, Span { start: stay.start, end: move_day })
+    and second.takes(request.party, Span { start: move_day, end: stay.end })
+}
+
+// They can share the stay, and neither would take it alone.
+pub spec fn can_split(
+  request: Request,
+  first: Place,
+  second: Place,
+  stay: Span,
+  move_day: Int,
+) -> Bool {
+  can_share(request, first, second, stay, move_day)
+    and not first.calendar.allows(stay)
+    and not second.calendar.allows(stay)
 }
 
 pub spec fn is_near(request: Request, a: Position, b: Position) -> Bool {
   geo.squared_distance(a, b) <= (request.max_move_km * 1000) * (request.max_move_km * 1000)
 }
 
-pub spec fn split(request: Request, first: Place, second: Place, move_day: Int) -> Trip {
-  require can_split(request, first, second, move_day)
+pub spec fn split(
+  request: Request,
+  first: Place,
+  second: Place,
+  stay: Span,
+  move_day: Int,
+) -> Trip {
+  require can_split(request, first, second, stay, move_day)
 
-  total = first.total(Span { start: request.stay.start, end: move_day })
-    + second.total(Span { start: move_day, end: request.stay.end })
-  score = split_score(total, first.position.meters_to(second.position) / 1000)
-  Trip { first_id: first.id, last_id: second.id, shift_days: 0, score }
+  total = first.total(Span { start: stay.start, end: move_day })
+    + second.total(Span { start: move_day, end: stay.end })
+  shift_days = stay.start - request.stay.start
+  score = split_score(total, shift_days, first.position.meters_to(second.position) / 1000)
+  Trip { first_id: first.id, last_id: second.id, shift_days, score }
 }
 
-pub spec fn split_score(total: Int, move_km: Int) -> Int { total * (110 + move_km) }
+pub spec fn split_score(total: Int, shift_days: Int, move_km: Int) -> Int {
+  total * (110 + 5 * max(shift_days, -shift_days) + move_km)
+}
 
-// The offer is this trip, or else the same two places with a day to move that's no worse.
+// The offer is this trip, or else the same two places with a day to move that's no worse. For a
+// shifted split, it may be on other dates too.
 pub spec fn Trip.is_offered_as(self, offer: Offer) -> Bool {
   offer.rank.listing_ids.0 == @first_id
     and offer.rank.listing_ids.1 == @last_id
-    and offer.shift_days == @shift_days
+    and (offer.shift_days == @shift_days or (@first_id != @last_id and @shift_days != 0))
     and offer.rank.score <= @score
 }
 
@@ -69,6 +100,23 @@ pub spec fn has_no_repeats(found: [Offer]) -> Bool {
         or found[earlier].shift_days != found[later].shift_days
     }
   }
+}
+
+// Two listings in one order have at most one shifted split, which ranks ahead of their other split.
+pub spec fn has_no_spare_shifts(found: [Offer]) -> Bool {
+  every later in 0..found.size {
+    every earlier in 0..later {
+      not is_spare_shift(found[earlier], found[later])
+        and not is_spare_shift(found[later], found[earlier])
+    }
+  }
+}
+
+spec fn is_spare_shift(offer: Offer, other: Offer) -> Bool {
+  offer.quote.second is not none
+    and offer.shift_days != 0
+    and offer.rank.listing_ids == other.rank.listing_ids
+    and not (other.shift_days == 0 and offer.rank < other.rank)
 }
 
 pub spec fn is_best_first(found: [Offer]) -> Bool {

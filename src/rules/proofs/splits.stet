@@ -6,7 +6,13 @@ spec fn is_shortlist(best: [Offer], limit: Int) -> Bool {
     and best.size <= limit
     and trips.is_best_first(best)
     and trips.has_no_repeats(best)
-    and every offer in best { offer.shift_days == 0 }
+    and trips.has_no_spare_shifts(best)
+    and every offer in best { offer.quote.second is not none }
+}
+
+// The requested dates are tried before any others.
+spec fn is_ready_for(best: [Offer], shift_days: Int) -> Bool {
+  shift_days != 0 or every offer in best { offer.shift_days == 0 }
 }
 
 spec fn total(leg: Leg) -> Int { leg.nights_cents + leg.cleaning_fee_cents }
@@ -19,9 +25,10 @@ spec fn is_cheapest_first(legs: [Leg]) -> Bool {
 
 spec fn move_km(first: Leg, second: Leg) -> Int { first.position.meters_to(second.position) / 1000 }
 
-spec fn trip_of(first: Leg, second: Leg) -> Trip {
-  score = trips.split_score(total(first) + total(second), move_km(first, second))
-  Trip { first_id: first.listing_id, last_id: second.listing_id, shift_days: 0, score }
+spec fn trip_of(first: Leg, second: Leg, request: Request) -> Trip {
+  shift_days = first.span.start - request.stay.start
+  score = trips.split_score(total(first) + total(second), shift_days, move_km(first, second))
+  Trip { first_id: first.listing_id, last_id: second.listing_id, shift_days, score }
 }
 
 // These two halves make no trip, or one that's settled.
@@ -29,7 +36,7 @@ spec fn is_done(best: [Offer], first: Leg, second: Leg, request: Request) -> Boo
   first.span.end != second.span.start
     or first.listing_id == second.listing_id
     or not trips.is_near(request, first.position, second.position)
-    or trip_of(first, second).is_settled_by(best, request.limit)
+    or trip_of(first, second, request).is_settled_by(best, request.limit)
 }
 
 spec fn stays_settled(before: [Offer], after: [Offer], limit: Int) -> Bool {
@@ -50,7 +57,7 @@ proof fn full_list_settles(best: [Offer], limit: Int, trip: Trip) {
 // If there's no room for one partner at `km`, there's none for a dearer one that's no nearer.
 proof fn dearer_partners_lose(
   best: [Offer],
-  limit: Int,
+  request: Request,
   first: Leg,
   seconds: [Leg],
   at: Int,
@@ -58,9 +65,19 @@ proof fn dearer_partners_lose(
 ) {
   require is_cheapest_first(seconds), 0 <= at <= seconds.size, km >= 0
   require at == seconds.size
-    or is_full_at(best, limit, trips.split_score(total(first) + total(seconds[at]), km))
+    or is_full_at(
+      best,
+      request.limit,
+      trips.split_score(
+        total(first) + total(seconds[at]),
+        first.span.start - request.stay.start,
+        km,
+      ),
+    )
   claim every i in at..seconds.size {
-    if move_km(first, seconds[i]) >= km { trip_of(first, seconds[i]).is_settled_by(best, limit) }
+    if move_km(first, seconds[i]) >= km {
+      trip_of(first, seconds[i], request).is_settled_by(best, request.limit)
+    }
   }
 }
 
@@ -97,7 +114,7 @@ spec fn only_adds_partners(
 ) -> Bool {
   every offer in after {
     before.has(offer)
-      or (offer.shift_days == 0
+      or (offer.shift_days == first.span.start - request.stay.start
         and offer.quote.first == first
         and offer.quote.second is some(second)
         and seconds.has(second)
@@ -105,10 +122,10 @@ spec fn only_adds_partners(
   }
 }
 
-spec fn has_every_leg(legs: [Leg], places: [Place], party: Party, stay: Span) -> Bool {
+spec fn has_every_leg(legs: [Leg], places: [Place], party: Party, half: Span, stay: Span) -> Bool {
   every place in places {
-    if place.takes(party, stay) {
-      any leg in legs { leg.span == stay and leg.is_at(place, party) }
+    if place.takes(party, half) and not place.calendar.allows(stay) {
+      any leg in legs { leg.span == half and leg.is_at(place, party) }
     }
   }
 }
@@ -119,26 +136,33 @@ proof fn day_is_settled(
   after: [Offer],
   places: [Place],
   request: Request,
+  stay: Span,
   move_day: Int,
   firsts: [Leg],
   seconds: [Leg],
 ) {
-  require request.stay.start < move_day < request.stay.end
-  require settles_moves_before(before, places, request, move_day)
+  require stay.start < move_day < stay.end
+  require settles_moves_before(before, places, request, stay, move_day)
   require stays_settled(before, after, request.limit)
-  require has_every_leg(firsts, places, request.party, Span {
-    start: request.stay.start,
-    end: move_day,
-  })
+  require has_every_leg(
+    firsts,
+    places,
+    request.party,
+    Span { start: stay.start, end: move_day },
+    stay,
+  )
 
-  require has_every_leg(seconds, places, request.party, Span {
-    start: move_day,
-    end: request.stay.end,
-  })
+  require has_every_leg(
+    seconds,
+    places,
+    request.party,
+    Span { start: move_day, end: stay.end },
+    stay,
+  )
 
   require every first in firsts {
     every second in seconds { is_done(after, first, second, request) }
   }
 
-  claim settles_moves_before(after, places, request, move_day + 1)
+  claim settles_moves_before(after, places, request, stay, move_day + 1)
 }
