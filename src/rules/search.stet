@@ -194,6 +194,8 @@ fn shifted_stays(places: [Place], request: Request) -> List<Offer> {
   var found = List<Offer>()
   for days in 1..request.max_shift_days + 1 {
     invariant every offer in found { offer.shift_days != 0 and -days < offer.shift_days < days }
+
+    // Every stay with a smaller shift has been found.
     invariant has_shifts_under(found, places, request, days)
 
     found += whole_stays(places, request, -days)

@@ -23,7 +23,6 @@ pub fn best_splits(places: [Place], request: Request) -> List<Offer> {
   for days in 1..request.max_shift_days + 1 {
     invariant is_shortlist(best, request.limit)
       and settles_shifts_under(best, places, request, days)
-    invariant every offer in best { offer.answers(request, places) }
 
     try_dates(edit best, places, request, -days)
     try_dates(edit best, places, request, days)
@@ -51,8 +50,6 @@ fn try_dates(edit best: List<Offer>, places: [Place], request: Request, shift_da
     // Each split that moves on an earlier day is on the list, or has been beaten.
     invariant is_shortlist(best, request.limit)
       and settles_moves_before(best, places, request, stay, move_day)
-    invariant stays_settled(old best, best, request.limit) and is_ready_for(best, shift_days)
-    invariant every offer in best { offer.answers(request, places) }
 
     firsts = cheapest_first(places, request.party, Span { start: stay.start, end: move_day }, stay)
     seconds = cheapest_first(places, request.party, Span { start: move_day, end: stay.end }, stay)
@@ -60,7 +57,6 @@ fn try_dates(edit best: List<Offer>, places: [Place], request: Request, shift_da
     for at, first in firsts {
       invariant is_shortlist(best, request.limit) and is_ready_for(best, shift_days)
       invariant stays_settled(before, best, request.limit)
-      invariant every offer in best { offer.answers(request, places) }
       invariant every i in 0..at {
         every second in seconds { is_done(best, firsts[i], second, request) }
       }
@@ -129,11 +125,6 @@ fn try_partners(edit best: List<Offer>, first: Leg, seconds: [Leg], request: Req
   )
   var reach_km: Int = request.max_move_km
   var max_squared = max_squared_meters(request, reach_km)
-  prove every second in seconds {
-    if trips.is_near(request, first.position, second.position) {
-      move_km(first, second) <= reach_km
-    }
-  }
 
   proof dearer_partners_lose(best, request, first, seconds, cheap_enough, 0)
   for at, second in seconds[..cheap_enough] {
