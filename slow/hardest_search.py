@@ -51,6 +51,13 @@ def put_best_pairs_last(number, host):
         set_nights(token, listing, 483, 489, nightly_cents=1_000_000_000)
 
 
+def refuse_arrivals(host):
+    """Leaves each listing 14 shifted stays, which is the most offers that a search has to rank."""
+    token, listings = host
+    for listing in listings:
+        set_nights(token, listing, 600, 600, arrival_days=[])
+
+
 def search_in_a_crowd(path):
     """Sends a search each second, which is more than the server can keep up with."""
 
@@ -94,3 +101,7 @@ with server():
     assert len(offers) == 100 and {(offer["kind"], offer["shift_days"]) for offer in offers} == {("shifted_split", 7)}
     search_in_a_crowd(path + "&max_move_km=0")
     ok(traveler, "POST", "/bookings", booking_of(offers[0]))
+
+    with ThreadPoolExecutor(5) as pool:
+        list(pool.map(refuse_arrivals, hosts))
+    check_search("10,000 listings, 6 nights, 15 dates", traveler, 600, 606, WIDEST + "&max_shift_days=7", "shifted")
