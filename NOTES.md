@@ -1,7 +1,7 @@
 # Notes
 
 ## Open questions about the spec
-None.
+- Should a search that's too broad for shifted splits be refused, even though it was answered before they were added? The ticket allows more refusals, but also says that no offer of today's is lost. For now it's refused, by the rule in README.md, unless it has an exact offer. So rules 11 and 12 are about the searches that are answered.
 
 ## Rules that must always hold
 1. No two parties get the same listing for the same night, and a new guest always leaves the host their cleaning days, before and after.
@@ -40,5 +40,5 @@ None.
 - A night costs at least a cent. A price or a fee is at most 10,000,000,000 cents, a party at most 100 guests, and cleaning at most 30 days.
 - A host may have 1,000 listings, and a traveler 100 upcoming bookings.
 - Every write that has an `Idempotency-Key` counts toward `KEYS_PER_DAY`, even a retry or one that's refused. Past that, such a write gets 429, even if an earlier try was saved. Writes without a key aren't limited, and a restart resets the count.
-- A search is answered in full or refused with `too_broad`, and never cut short. One that matches over 10,000 listings is refused. Short of that, it's never refused if it matches at most 2,000, or has at most 14 nights and `max_shift_days` of at most 3, or has `max_shift_days=0`.
+- A search is answered in full or refused with `too_broad`, and never cut short. One that matches over 10,000 listings is refused. Short of that, it's never refused if it matches at most 2,000, or has at most 14 nights and `max_shift_days` of at most 3, or has `max_shift_days=0`, or has an exact offer.
 - Each copy of the server runs six searches at a time, at most two of them for one member, and one that has waited 15 seconds gets 429. So does one that a crowded server or a slow database keeps from finishing in its 30 seconds.
