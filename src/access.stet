@@ -92,11 +92,12 @@ pub fn special_nights_of(listing_ids: [Int]) -> sql.Rows<SpecialNights> {
   SpecialNights.rows().where("listing_id = any({listing_ids})").read_only()
 }
 
+// A booking is between its traveler and the hosts of its listings.
 pub type Bookings {}
 
-Bookings is tables.OfMember {
+Bookings is tables.Shared {
   name = "booking"
-  member_column = "traveler_id"
+  fixed = ["traveler_id"]
 }
 
 pub Bookings is row_ids.Table {
@@ -104,8 +105,8 @@ pub Bookings is row_ids.Table {
   fn column() -> row_ids.Column { Bookings.whole().ids_in("id") }
 }
 
-pub fn own_bookings(traveler: SignedIn<Text>) -> sql.Writable<Bookings> {
-  Bookings.writable(traveler.owner())
+pub fn own_bookings(traveler: SignedIn<Text>) -> sql.Writable<Bookings, sql.Everyone> {
+  Bookings.rows().restrict_to("traveler_id = {account_id(traveler)}")
 }
 
 // A stay is the part of a booking that's at one listing.

@@ -247,8 +247,10 @@ data NewBooking { guests: Int, check_in: Date, check_out: Date, total_cents: Int
 
 fn insert_booking(edit tx: Tx, traveler: SignedIn<Text>, new: NewBooking) -> Booking {
   row.required(tx.execute_one<Booking>("""
-    insert into {access.own_bookings(traveler)} (guests, check_in, check_out, total_cents)
-    values ({new.guests}, {new.check_in}, {new.check_out}, {new.total_cents})
+    insert into {access.own_bookings(traveler)} (
+      traveler_id, guests, check_in, check_out, total_cents)
+    values ({access.account_id(traveler)}, {new.guests}, {new.check_in}, {new.check_out},
+      {new.total_cents})
     returning *
     """))
 }
