@@ -121,6 +121,15 @@ pub fn stays_hosted_by(host: SignedIn<Text>) -> sql.Rows<Stays> {
   Stays.rows().where("listing_id in (select listing.id from {own_listings(host)})").read_only()
 }
 
+// A host may cancel these, but mustn't be shown them, since they tell of the whole trip.
+pub fn bookings_hosted_at(
+  host: SignedIn<Text>,
+  listing_id: Int,
+) -> sql.Writable<Bookings, sql.Everyone> {
+  stays = stays_hosted_by(host).where("listing_id = {listing_id}")
+  Bookings.rows().restrict_to("id in (select stay.booking_id from {stays})")
+}
+
 // Anyone may learn when a listing is taken, but not by whom or at what price.
 pub data TakenDates is Row { listing_id: Int, check_in: Date, check_out: Date }
 

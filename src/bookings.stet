@@ -1,4 +1,5 @@
 // Travelers book a trip, at one listing or split between two, and hosts see what's booked.
+// Either may cancel it.
 import error
 import format
 import json { Json }
@@ -24,6 +25,7 @@ pub fn add_routes(edit router: http.Router<Text>) {
   router.query("GET /bookings/:id", show_booking)
   router.change("DELETE /bookings/:id", cancel)
   router.query("GET /listings/:id/stays", list_hosted_stays)
+  router.change("DELETE /listings/:id/stays/:booking_id", cancel_as_host)
 }
 
 const max_upcoming_bookings = 100
@@ -299,11 +301,22 @@ fn with_stays(edit tx: Tx, traveler: SignedIn<Text>, bookings: [Booking]) -> Lis
 fn cancel(traveler: SignedIn<Text>, edit tx: Tx, id: Id<Bookings>) {
   bookings = access.own_bookings(traveler)
   booking = error.found(tx.find<Booking>(bookings, id))
-  if booking.check_in.day_number() < dates.today() {
+  booking.check_not_begun(dates.today())
+  tx.delete(bookings, booking)
+}
+
+// This cancels the whole of a split stay, even if its other half has another host.
+fn cancel_as_host(host: SignedIn<Text>, edit tx: Tx, id: Int, booking_id: Id<Bookings>) {
+  bookings = access.bookings_hosted_at(host, id)
+  booking = error.found(tx.find<Booking>(bookings, booking_id))
+  booking.check_not_begun(dates.today())
+  tx.delete(bookings, booking)
+}
+
+fn Booking.check_not_begun(self, today: Day) {
+  if @check_in.day_number() < today {
     fail error.conflict("A trip can't be canceled after its check-in day.", code: "has_begun")
   }
-
-  tx.delete(bookings, booking)
 }
 
 // A host sees only the half of a split stay that's at their own listing.

@@ -24,6 +24,7 @@ claim never uses Db.write except [
   accounts.replace_token,
   bookings.book,
   bookings.cancel,
+  bookings.cancel_as_host,
   calendars.change_calendar,
   listings.add_listing,
   listings.change_listing,

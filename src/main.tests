@@ -292,7 +292,7 @@ test "a split stay is booked whole, or not at all" {
   })
 }
 
-test "only its traveler sees or cancels a booking, and canceling frees both halves" {
+test "only its traveler reaches a booking by its own path, and canceling frees both halves" {
   with_server(() => {
     (ann, bo, cy) = (add_member("ann"), add_member("bo"), add_member("cy"))
     (attic, barn) = (add_listing(ann, "Attic"), add_listing(cy, "Barn"))
@@ -464,6 +464,139 @@ test "a stay that an older build saves gets its place, before the upgrade or aft
     expect database_accepts(10)
     expect stored_places()
       == [`Loft 43 5 2 {wifi,crib}`, `Barn 43.02 5 4 {wifi}`, `Garret 43 5 2 {wifi,crib}`]
+  })
+}
+
+// ## A host's cancellations
+
+fn call_off(host: TestClient, listing_id: Int, booking_id: Int) -> Reply {
+  host.delete("/listings/{listing_id}/stays/{booking_id}")
+}
+
+// Adds Attic as listing 1, and July 1 to 5 there as booking 1. Returns the host and the traveler.
+fn add_booked_attic() -> (TestClient, TestClient) {
+  (ann, bo) = (add_member("ann"), add_member("bo"))
+  expect book(bo, [stay(add_listing(ann, "Attic"), 1, 5)], 43_000).int_at("id") == 1
+  (ann, bo)
+}
+
+test "a stay that its host cancels leaves both lists, and its nights can be booked again" {
+  with_server(() => {
+    (ann, bo) = add_booked_attic()
+    expect call_off(ann, 1, 1).status() == 204
+    expect ann.get("/listings/1/stays").json_at("items") == "[]"
+    expect bo.get("/bookings").json_at("items") == "[]"
+
+    cy = add_member("cy")
+    expect early_july(cy, 1, "is_booked") == "false false false false false"
+    reply = search(cy, 1, 5)
+    expect offered(reply, "kind") == `"exact"` and offered(reply, "total_cents") == "43000"
+    booked = book(cy, [stay(1, 1, 5)], 43_000)
+    expect booked.status() == 201
+
+    expect call_off(ann, 1, 1).status() == 404 and cy.get("/bookings/2").body == booked.body
+  })
+}
+
+test "a stay can only be called off by its listing's host, at that listing" {
+  with_server(() => {
+    (ann, bo) = add_booked_attic()
+    (cy, before) = (add_member("cy"), bo.get("/bookings/1").body)
+    (barn, cabin) = (add_listing(ann, "Barn"), add_listing(cy, "Cabin"))
+    expect book(bo, [stay(barn, 1, 3), stay(cabin, 3, 5)], 46_000).status() == 201
+
+    // Nor are the others told that it has begun.
+    move_clock(day * each(0, 123))
+    missing = call_off(ann, 1, 99)
+    for (client, id) in [(bo, 1), (admin(), 1), (cy, 1), (ann, barn), (cy, cabin), (ann, 99)] {
+      reply = call_off(client, id, 1)
+      expect reply.status() == 404 and reply.body == missing.body
+    }
+
+    expect call_off(anonymous(), 1, 1).status() == 401
+    expect bo.get("/bookings/1").body == before and count_bookings_and_stays() == (2, 3)
+  })
+}
+
+test "a host's cancellation frees the stay's cleaning days, and leaves other bookings alone" {
+  with_server(() => {
+    (ann, bo) = add_booked_attic()
+    (cy, later) = (add_member("cy"), book(bo, [stay(1, 11, 13)], 23_000))
+    expect ann.patch("/listings/1", `{"cleaning_days": 2}`).status() == 200
+    refused = book(cy, [stay(1, 6, 8)], 23_000)
+    expect refused.status() == 409 and refused.text_at("code") == "cleaning"
+
+    expect call_off(ann, 1, 1).status() == 204
+    expect book(cy, [stay(1, 6, 8)], 23_000).status() == 201
+    expect bo.get("/bookings").json_at("items") == "[{later.body}]"
+  })
+}
+
+test "a host can cancel at an unlisted listing, and its closed nights stay closed" {
+  with_server(() => {
+    (ann, bo) = add_booked_attic()
+    expect set_nights(ann, 1, 2, 2, `"is_closed": true`).status() == 204
+    expect ann.patch("/listings/1", `{"is_listed": false}`).status() == 200
+    expect call_off(ann, 1, 1).status() == 204
+
+    expect ann.patch("/listings/1", `{"is_listed": true}`).status() == 200
+    refused = book(bo, [stay(1, 1, 5)], 43_000)
+    expect refused.status() == 409 and refused.text_at("code") == "closed"
+    expect book(bo, [stay(1, 3, 5)], 23_000).status() == 201
+  })
+}
+
+test "a host can cancel through the check-in day in UTC, and no later" {
+  with_server(() => {
+    (ann, bo) = add_booked_attic()
+    before = bo.get("/bookings/1").body
+    move_clock(day * 122 + 14h + 55m)  // to just before the end of July 1
+    if each(true, false) {
+      expect call_off(ann, 1, 1).status() == 204
+    } else {
+      move_clock(5m)
+      refused = call_off(ann, 1, 1)
+      expect refused.status() == 409 and refused.text_at("code") == "has_begun"
+      expect bo.get("/bookings/1").body == before
+    }
+  })
+}
+
+test "either host of a split stay cancels both halves" {
+  with_server(() => {
+    (ann, bo) = add_attic_and_barn()
+    cy = add_member("cy")
+    expect book_attic_and_barn(with_key(cy, 1)).status() == 201
+    reply = if each(true, false) { call_off(ann, 1, 1) } else { call_off(bo, 2, 1) }
+    expect reply.status() == 204
+
+    retry = book_attic_and_barn(with_key(cy, 1))
+    expect retry.status() == 409 and retry.text_at("code") == "already_done"
+    expect count_bookings_and_stays() == (0, 0)
+    expect book_attic_and_barn(cy).status() == 201
+  })
+}
+
+test "once a split stay has begun, it's too late for its second host, as it is for its traveler" {
+  with_server(() => {
+    (ann, bo) = add_attic_and_barn()
+    cy = add_member("cy")
+    booked = book_attic_and_barn(cy)
+    move_clock(day * 31)  // to April 1, five days before the move to Barn
+    for reply in [call_off(ann, 1, 1), call_off(bo, 2, 1), cy.delete("/bookings/1")] {
+      expect reply.status() == 409 and reply.text_at("code") == "has_begun"
+    }
+
+    expect cy.get("/bookings/1").body == booked.body
+  })
+}
+
+test "a booking that its traveler canceled isn't found, by them or by its host" {
+  with_server(() => {
+    (ann, bo) = add_booked_attic()
+    expect bo.delete("/bookings/1").status() == 204
+    expect call_off(ann, 1, 1).status() == 404
+    expect bo.get("/bookings/1").status() == 404 and bo.delete("/bookings/1").status() == 404
   })
 }
 
@@ -1093,7 +1226,7 @@ test "a member can't fill the database by repeating an empty change under new ke
   })
 }
 
-type Write = add_listing | change_listing | change_calendar | book | cancel
+type Write = add_listing | change_listing | change_calendar | book | cancel | call_off
 
 // Sends the write under the key `n`, which is also the night in July that it's about.
 fn Write.send(self, host: TestClient, id: Int, n: Int) -> Reply {
@@ -1104,6 +1237,7 @@ fn Write.send(self, host: TestClient, id: Int, n: Int) -> Reply {
     :change_calendar => set_nights(keyed, id, n, n, `"is_closed": true`)
     :book => book(keyed, night, 13_000)
     :cancel => keyed.delete("/bookings/{book(host, night, 13_000).int_at("id")}")
+    :call_off => call_off(keyed, id, book(host, night, 13_000).int_at("id"))
   }
 }
 
@@ -1254,6 +1388,7 @@ fn seen_by(client: TestClient) -> List<Text> {
       client.get("/listings/{id}/stays"),
       client.get("/bookings/{id}"),
       client.delete("/bookings/{id}"),
+      call_off(client, id, 2),  // Booking 1's host wouldn't be refused.
       client.patch("/listings/{id}", `{"min_nights": 0}`),
       set_nights(client, id, 2, 1, `"is_closed": true`),
       book(client, [stay(id, 2, 4)], 1),
@@ -1290,6 +1425,7 @@ test "to anyone but its host, an unlisted listing is just like one that doesn't 
     id = add_listing(ann, "Attic")
     _ = set_nights(ann, id, 2, 3, `"nightly_cents": 777`)
     expect book(ann, [stay(id, 5, 7)], 23_000).status() == 201
+    expect book(ann, [stay(id, 8, 9)], 13_000).int_at("id") == 2
     _ = ann.patch("/listings/{id}", `{"is_listed": false}`)
     expect seen_by(bo) == before[0] and seen_by(admin()) == before[1]
     expect seen_by(ann) != before[2]
