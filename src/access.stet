@@ -136,3 +136,22 @@ pub data TakenDates is Row { listing_id: Int, check_in: Date, check_out: Date }
 pub fn taken_dates(listing_ids: [Int]) -> sql.Rows<TakenDates> {
   "select listing_id, check_in, check_out from {Stays.rows()} where listing_id = any({listing_ids})"
 }
+
+// That a host canceled a booking is only told to its traveler.
+pub type HostCancellations {}
+HostCancellations is tables.Shared { name = "host_cancellation" }
+
+pub fn cancellations_for(traveler: SignedIn<Text>) -> sql.Rows<HostCancellations> {
+  HostCancellations.rows().where("traveler_id = {account_id(traveler)}").read_only()
+}
+
+// A host can only add one while the booking is still there.
+pub fn cancellations_at(
+  host: SignedIn<Text>,
+  listing_id: Int,
+) -> sql.Writable<HostCancellations, sql.Everyone> {
+  HostCancellations.rows().restrict_to("""
+    (booking_id, traveler_id) in (
+      select booking.id, booking.traveler_id from {bookings_hosted_at(host, listing_id)})
+    """)
+}

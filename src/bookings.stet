@@ -280,8 +280,20 @@ fn list_bookings(traveler: SignedIn<Text>, edit tx: Tx, paging: Paging) -> Page<
 }
 
 fn show_booking(traveler: SignedIn<Text>, edit tx: Tx, id: Id<Bookings>) -> BookingView {
-  booking = error.found(tx.find<Booking>(access.own_bookings(traveler), id))
+  booking = find_own_booking(edit tx, traveler, id)
   with_stays(edit tx, traveler, [booking])[0]
+}
+
+// Fails with 410 if it was theirs until a host canceled it, and with 404 for any other id.
+fn find_own_booking(edit tx: Tx, traveler: SignedIn<Text>, id: Id<Bookings>) -> Booking {
+  if tx.find<Booking>(access.own_bookings(traveler), id) is some(booking) { return booking }
+
+  _ = error.found(
+    tx.one<Int>(
+      "select booking_id from {access.cancellations_for(traveler)} where booking_id = {id}"
+    )
+  )
+  fail error.new(410, "A host canceled this booking.", code: "canceled_by_host")
 }
 
 data StayRow is Row { booking_id: Id<Bookings>, stay: Stay }
@@ -299,10 +311,9 @@ fn with_stays(edit tx: Tx, traveler: SignedIn<Text>, bookings: [Booking]) -> Lis
 
 // Deleting a booking deletes its stays, so both halves go together.
 fn cancel(traveler: SignedIn<Text>, edit tx: Tx, id: Id<Bookings>) {
-  bookings = access.own_bookings(traveler)
-  booking = error.found(tx.find<Booking>(bookings, id))
+  booking = find_own_booking(edit tx, traveler, id)
   booking.check_not_begun(dates.today())
-  tx.delete(bookings, booking)
+  tx.delete(access.own_bookings(traveler), booking)
 }
 
 // This cancels the whole of a split stay, even if its other half has another host.
@@ -310,6 +321,10 @@ fn cancel_as_host(host: SignedIn<Text>, edit tx: Tx, id: Int, booking_id: Id<Boo
   bookings = access.bookings_hosted_at(host, id)
   booking = error.found(tx.find<Booking>(bookings, booking_id))
   booking.check_not_begun(dates.today())
+  tx.must_change("""
+    insert into {access.cancellations_at(host, id)} (booking_id, traveler_id)
+    select booking.id, booking.traveler_id from {bookings} where booking.id = {booking.id}
+    """)
   tx.delete(bookings, booking)
 }
 

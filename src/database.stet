@@ -169,5 +169,14 @@ pub Migrations is db.Schema {
           alter column amenities set not null
         """,
     ),
+    // All that's left of a booking that a host canceled, so that its traveler can be told why.
+    db.step(
+      "create_host_cancellation",
+      """
+        create table host_cancellation (
+          booking_id bigint primary key,
+          traveler_id bigint not null references account)
+        """,
+    ),
   ]
 }

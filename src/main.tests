@@ -473,6 +473,8 @@ fn call_off(host: TestClient, listing_id: Int, booking_id: Int) -> Reply {
   host.delete("/listings/{listing_id}/stays/{booking_id}")
 }
 
+fn count_host_cancellations() -> Int { test_db.rows("select * from host_cancellation").size }
+
 // Adds Attic as listing 1, and July 1 to 5 there as booking 1. Returns the host and the traveler.
 fn add_booked_attic() -> (TestClient, TestClient) {
   (ann, bo) = (add_member("ann"), add_member("bo"))
@@ -498,6 +500,71 @@ test "a stay that its host cancels leaves both lists, and its nights can be book
   })
 }
 
+fn is_canceled_by_host(reply: Reply) -> Bool {
+  reply.status() == 410 and reply.text_at("code") == "canceled_by_host"
+}
+
+test "only its traveler is told that a host canceled a booking, even after a restart" {
+  with_server(() => {
+    (ann, bo) = add_booked_attic()
+    (cy, missing) = (add_member("cy"), bo.get("/bookings/99"))
+    expect call_off(ann, 1, 1).status() == 204
+    if each(false, true) {
+      kill()
+      wait(day * 400)
+      start([])
+    }
+
+    expect call_off(ann, 1, 1).status() == 404 and call_off(bo, 1, 1).status() == 404
+    expect is_canceled_by_host(bo.delete("/bookings/1"))
+    expect is_canceled_by_host(bo.get("/bookings/1"))
+    expect bo.get("/bookings/99").status() == 404
+    for other in [ann, admin(), cy] {
+      for reply in [other.get("/bookings/1"), other.delete("/bookings/1")] {
+        expect reply.status() == 404 and reply.body == missing.body
+      }
+    }
+  })
+}
+
+test "a host who booked their own listing is answered by the route that they canceled with" {
+  with_server(() => {
+    ann = add_member("ann")
+    id = add_listing(ann, "Attic")
+    for night in [1, 2] {
+      expect book(ann, [stay(id, night, night + 1)], 13_000).int_at("id") == night
+    }
+
+    expect call_off(ann, id, 1).status() == 204 and ann.delete("/bookings/2").status() == 204
+    expect is_canceled_by_host(ann.get("/bookings/1")) and ann.get("/bookings/2").status() == 404
+  })
+}
+
+test "a host can cancel a booking that an older build saved" {
+  with_upgraded_server(() => {
+    expect call_off(old_member(2), 1, 1).status() == 204
+    expect is_canceled_by_host(old_member(4).get("/bookings/1"))
+  })
+}
+
+test "a booking that a host canceled doesn't count toward its traveler's 100" {
+  with_server(() => {
+    (ann, bo) = add_booked_attic()
+    expect write_directly([
+      """
+        insert into booking (traveler_id, guests, check_in, check_out, total_cents)
+        select 3, 1, date '2027-03-01' + n, date '2027-03-02' + n, 130 from generate_series(1, 99) n
+        """,
+      "insert into stay select id, 1, check_in, check_out, 100, 30 from booking where id > 1",
+    ]) == "saved"
+    expect book(bo, [stay(1, 10, 11)], 13_000).text_at("code") == "too_many_bookings"
+
+    expect call_off(ann, 1, 1).status() == 204
+    expect book(bo, [stay(1, 10, 11)], 13_000).status() == 201
+    expect book(bo, [stay(1, 11, 12)], 13_000).text_at("code") == "too_many_bookings"
+  })
+}
+
 test "a stay can only be called off by its listing's host, at that listing" {
   with_server(() => {
     (ann, bo) = add_booked_attic()
@@ -515,6 +582,7 @@ test "a stay can only be called off by its listing's host, at that listing" {
 
     expect call_off(anonymous(), 1, 1).status() == 401
     expect bo.get("/bookings/1").body == before and count_bookings_and_stays() == (2, 3)
+    expect count_host_cancellations() == 0
   })
 }
 
@@ -557,7 +625,7 @@ test "a host can cancel through the check-in day in UTC, and no later" {
       move_clock(5m)
       refused = call_off(ann, 1, 1)
       expect refused.status() == 409 and refused.text_at("code") == "has_begun"
-      expect bo.get("/bookings/1").body == before
+      expect bo.get("/bookings/1").body == before and count_host_cancellations() == 0
     }
   })
 }
@@ -568,7 +636,7 @@ test "either host of a split stay cancels both halves" {
     cy = add_member("cy")
     expect book_attic_and_barn(with_key(cy, 1)).status() == 201
     reply = if each(true, false) { call_off(ann, 1, 1) } else { call_off(bo, 2, 1) }
-    expect reply.status() == 204
+    expect reply.status() == 204 and is_canceled_by_host(cy.get("/bookings/1"))
 
     retry = book_attic_and_barn(with_key(cy, 1))
     expect retry.status() == 409 and retry.text_at("code") == "already_done"
