@@ -1141,6 +1141,60 @@ test "whatever fails, canceling frees both halves or neither" {
   })
 }
 
+test "whatever fails, a host cancels both halves and the traveler is told, or nothing changes" {
+  set_time_limit(5m)
+  with_server(() => {
+    (ann, _) = add_attic_and_barn()
+    cy = add_member("cy")
+    booked = book_attic_and_barn(cy)
+    first_try = simulate(() => call_off(with_key(ann, 1), 1, 1))
+    seen = cy.get("/bookings/1")
+    if is_canceled_by_host(seen) {
+      expect count_bookings_and_stays() == (0, 0)
+    } else {
+      expect first_try.end is not :status(204)
+      expect seen.body == booked.body and count_host_cancellations() == 0
+    }
+
+    expect call_off(with_key(ann, 1), 1, 1).status() == 204
+    expect is_canceled_by_host(cy.get("/bookings/1")) and count_bookings_and_stays() == (0, 0)
+  })
+}
+
+test "of two who cancel a split stay at once, one succeeds, and the traveler is told if a host did" {
+  set_time_limit(5m)
+  with_server(() => {
+    (ann, bo) = add_attic_and_barn()
+    (hosts, cy) = ([ann, bo], add_member("cy"))
+    expect book_attic_and_barn(cy).status() == 201
+    traveler_at: Int? = each(none, some(0), some(1))
+    statuses = race(i => {
+      if traveler_at == i { cy.delete("/bookings/1") } else { call_off(hosts[i], i + 1, 1) }
+    }).map(reply => reply.status())
+
+    if statuses.find(204) == traveler_at {
+      expect statuses.sorted() == [204, 404] and cy.get("/bookings/1").status() == 404
+    } else {
+      expect statuses.sorted() == [204, if traveler_at is none { 404 } else { 410 }]
+      expect is_canceled_by_host(cy.get("/bookings/1"))
+    }
+
+    expect count_bookings_and_stays() == (0, 0)
+  })
+}
+
+test "a traveler who looks while a host cancels sees the whole booking, or why it's gone" {
+  set_time_limit(5m)
+  with_server(() => {
+    (ann, _) = add_attic_and_barn()
+    (cy, look_at) = (add_member("cy"), each(0, 1))
+    booked = book_attic_and_barn(cy)
+    replies = race(i => if i == look_at { cy.get("/bookings/1") } else { call_off(ann, 1, 1) })
+    expect replies[1 - look_at].status() == 204
+    expect replies[look_at].body == booked.body or is_canceled_by_host(replies[look_at])
+  })
+}
+
 test "a booking that races its host's changes has the agreed total, and no change is lost" {
   set_time_limit(5m)
   with_server(() => {
