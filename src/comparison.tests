@@ -33,10 +33,11 @@ type Comparison {
   town: (F64, F64),
   season_start: Int,
   plain: Service,
+  ever_booked: List<Int> = [],
   seen: Set<Text> = Set(),
 }
 
-// Returns the kinds of offer and the answers to bookings that came up.
+// Returns the kinds of offer and the answers to bookings and to hosts' cancellations that came up.
 pub fn run(
   host: TestClient,
   traveler: TestClient,
@@ -54,6 +55,10 @@ pub fn run(
   for id in comparison.plain.listings.keys() { comparison.look_at_calendar(id) }
   expect read_list<Booking>(traveler.get("/bookings?limit=100"), "items")
     == comparison.plain.bookings
+  for id in comparison.ever_booked {
+    expect traveler.get("/bookings/{id}").status() == comparison.plain.look_up(id)
+  }
+
   comparison.seen
 }
 
@@ -67,7 +72,7 @@ fn Comparison.step(edit self) {
   // A full town would refuse everything.
   if @plain.bookings.count(booking => booking.check_in >= date(@plain.today)) > 8 { @cancel() }
 
-  match @rng.below(20) {
+  match @rng.below(22) {
     0 => {
       move_clock(24h)
       @plain.today += 1
@@ -77,6 +82,7 @@ fn Comparison.step(edit self) {
     2..=3 => @change_listing()
     4..=7 => @change_calendar()
     8..=12 => @book(@draw_order())
+    13..=14 => @call_off()
     else => @search()
   }
 }
@@ -160,6 +166,7 @@ fn Comparison.book(edit self, order: Order) {
   if broken.is_empty() {
     booking = @plain.booking(reply.int_at("id"), order)
     expect json.decode_strict<Booking>(reply.body) == booking
+    @ever_booked.push(booking.id)
     @plain.bookings.push(booking)
     @seen.add("accepted_{order.stays.size}")
   } else {
@@ -171,9 +178,17 @@ fn Comparison.book(edit self, order: Order) {
 
 fn Comparison.cancel(edit self) {
   booking = @rng.choice(@plain.bookings) else return
-  has_begun = booking.check_in < date(@plain.today)
-  expect @traveler.delete("/bookings/{booking.id}").status() == if has_begun { 409 } else { 204 }
-  if not has_begun { @plain.bookings.retain(other => other.id != booking.id) }
+  expect @traveler.delete("/bookings/{booking.id}").status() == @plain.cancel(booking.id)
+}
+
+// This sometimes names another booking, which may be elsewhere or canceled already.
+fn Comparison.call_off(edit self) {
+  booking = @rng.choice(@plain.bookings) else return
+  listing_id = pick(edit @rng, booking.stays).listing_id
+  id = if @rng.chance(0.3) { pick(edit @rng, @ever_booked) } else { booking.id }
+  status = @host.delete("/listings/{listing_id}/stays/{id}").status()
+  expect status == @plain.call_off(listing_id, id)
+  @seen.add("call_off_{status}")
 }
 
 // ## Drawing values

@@ -1028,6 +1028,7 @@ test "a long comparison meets every kind of offer, and of answer to a booking" {
     expected = """
       exact shifted split shifted_split accepted_1 accepted_2 not_on_sale not_found unsuitable booked
       cleaning closed no_arrival too_short not_consecutive same_listing too_far price_changed
+      call_off_204 call_off_404
       """
     for outcome in expected.words() { expect seen.has(outcome) }
   })

@@ -89,7 +89,12 @@ pub data Offer is Json {
 
 pub data Listing { details: Details, edits: List<Edit> = [] }
 
-pub data Service { today: Int, listings: Map<Int, Listing> = Map(), bookings: List<Booking> = [] }
+pub data Service {
+  today: Int,
+  listings: Map<Int, Listing> = Map(),
+  bookings: List<Booking> = [],
+  canceled_by_host: List<Int> = [],
+}
 
 // Day 0 was a Thursday.
 pub const weekdays: List<Text> = [
@@ -193,6 +198,29 @@ pub fn Service.booking(self, id: Int, order: Order) -> Booking {
       Stay { ..@priced(wanted), place }
     }),
   }
+}
+
+// ## Cancellations
+// Each of these returns the status of the reply.
+
+pub fn Service.look_up(self, id: Int) -> Int {
+  if @canceled_by_host.has(id) { return 410 }
+  if @bookings.any(booking => booking.id == id) { 200 } else { 404 }
+}
+
+pub fn Service.cancel(edit self, id: Int) -> Int {
+  booking = @bookings.first_where(booking => booking.id == id) else return @look_up(id)
+  if booking.check_in < date(@today) { return 409 }
+  @bookings.retain(other => other.id != id)
+  204
+}
+
+pub fn Service.call_off(edit self, listing_id: Int, id: Int) -> Int {
+  booking = @bookings.first_where(booking => booking.id == id) else return 404
+  if not booking.stays.any(stay => stay.listing_id == listing_id) { return 404 }
+  status = @cancel(id)
+  if status == 204 { @canceled_by_host.push(id) }
+  status
 }
 
 // ## Searches
