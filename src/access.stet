@@ -6,7 +6,9 @@ import keys
 import sql { Row }
 import time { Date }
 import server/auth
+import server/db { Tx }
 import server/http { SignedIn, Staff }
+import server/owned
 import server/row_ids
 import server/tables
 
@@ -92,12 +94,11 @@ pub fn special_nights_of(listing_ids: [Int]) -> sql.Rows<SpecialNights> {
   SpecialNights.rows().where("listing_id = any({listing_ids})").read_only()
 }
 
-// A booking is between its traveler and the hosts of its listings.
 pub type Bookings {}
 
-Bookings is tables.Shared {
+Bookings is tables.OfMember {
   name = "booking"
-  fixed = ["traveler_id"]
+  member_column = "traveler_id"
 }
 
 pub Bookings is row_ids.Table {
@@ -105,8 +106,8 @@ pub Bookings is row_ids.Table {
   fn column() -> row_ids.Column { Bookings.whole().ids_in("id") }
 }
 
-pub fn own_bookings(traveler: SignedIn<Text>) -> sql.Writable<Bookings, sql.Everyone> {
-  Bookings.rows().restrict_to("traveler_id = {account_id(traveler)}")
+pub fn own_bookings(traveler: SignedIn<Text>) -> sql.Writable<Bookings> {
+  Bookings.writable(traveler.owner())
 }
 
 // A stay is the part of a booking that's at one listing.
@@ -121,15 +122,6 @@ pub fn stays_hosted_by(host: SignedIn<Text>) -> sql.Rows<Stays> {
   Stays.rows().where("listing_id in (select listing.id from {own_listings(host)})").read_only()
 }
 
-// A host may cancel these, but mustn't be shown them, since they tell of the whole trip.
-pub fn bookings_hosted_at(
-  host: SignedIn<Text>,
-  listing_id: Int,
-) -> sql.Writable<Bookings, sql.Everyone> {
-  stays = stays_hosted_by(host).where("listing_id = {listing_id}")
-  Bookings.rows().restrict_to("id in (select stay.booking_id from {stays})")
-}
-
 // Anyone may learn when a listing is taken, but not by whom or at what price.
 pub data TakenDates is Row { listing_id: Int, check_in: Date, check_out: Date }
 
@@ -139,19 +131,35 @@ pub fn taken_dates(listing_ids: [Int]) -> sql.Rows<TakenDates> {
 
 // That a host canceled a booking is only told to its traveler.
 pub type HostCancellations {}
-HostCancellations is tables.Shared { name = "host_cancellation" }
 
-pub fn cancellations_for(traveler: SignedIn<Text>) -> sql.Rows<HostCancellations> {
-  HostCancellations.rows().where("traveler_id = {account_id(traveler)}").read_only()
+HostCancellations is tables.OfMember {
+  name = "host_cancellation"
+  member_column = "traveler_id"
 }
 
-// A host can only add one while the booking is still there.
-pub fn cancellations_at(
+pub fn cancellations_for(traveler: SignedIn<Text>) -> sql.Rows<HostCancellations> {
+  HostCancellations.readable(traveler.owner())
+}
+
+// The two rows of a traveler's that a host needs to cancel one booking. The host mustn't be shown
+// them, since they tell of the traveler and the whole trip.
+pub data HostedRows {
+  booking: sql.Writable<Bookings>,
+  cancellation: sql.Writable<HostCancellations>,
+}
+
+// Returns none unless the listing is this host's, and the booking has a stay there.
+pub fn hosted_rows(
+  edit tx: Tx,
   host: SignedIn<Text>,
   listing_id: Int,
-) -> sql.Writable<HostCancellations, sql.Everyone> {
-  HostCancellations.rows().restrict_to("""
-    (booking_id, traveler_id) in (
-      select booking.id, booking.traveler_id from {bookings_hosted_at(host, listing_id)})
-    """)
+  id: row_ids.Id<Bookings>,
+) -> HostedRows? {
+  stays = stays_hosted_by(host).where("listing_id = {listing_id}")
+  _ = try tx.one<Int>("select booking_id from {stays} where booking_id = {id}")
+  traveler = try owned.owner_by_row_in(edit tx, Bookings.whole(), "id", id)
+  HostedRows {
+    booking: Bookings.writable(traveler).restrict_to("id = {id}"),
+    cancellation: HostCancellations.writable(traveler).restrict_to("booking_id = {id}"),
+  }
 }

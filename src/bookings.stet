@@ -249,10 +249,8 @@ data NewBooking { guests: Int, check_in: Date, check_out: Date, total_cents: Int
 
 fn insert_booking(edit tx: Tx, traveler: SignedIn<Text>, new: NewBooking) -> Booking {
   row.required(tx.execute_one<Booking>("""
-    insert into {access.own_bookings(traveler)} (
-      traveler_id, guests, check_in, check_out, total_cents)
-    values ({access.account_id(traveler)}, {new.guests}, {new.check_in}, {new.check_out},
-      {new.total_cents})
+    insert into {access.own_bookings(traveler)} (guests, check_in, check_out, total_cents)
+    values ({new.guests}, {new.check_in}, {new.check_out}, {new.total_cents})
     returning *
     """))
 }
@@ -316,16 +314,15 @@ fn cancel(traveler: SignedIn<Text>, edit tx: Tx, id: Id<Bookings>) {
   tx.delete(access.own_bookings(traveler), booking)
 }
 
+data HostCancellation is Row { booking_id: Id<Bookings> }
+
 // This cancels the whole of a split stay, even if its other half has another host.
 fn cancel_as_host(host: SignedIn<Text>, edit tx: Tx, id: Int, booking_id: Id<Bookings>) {
-  bookings = access.bookings_hosted_at(host, id)
-  booking = error.found(tx.find<Booking>(bookings, booking_id))
+  rows = error.found(access.hosted_rows(edit tx, host, id, booking_id))
+  booking = error.found(tx.find<Booking>(rows.booking, booking_id))
   booking.check_not_begun(dates.today())
-  tx.must_change("""
-    insert into {access.cancellations_at(host, id)} (booking_id, traveler_id)
-    select booking.id, booking.traveler_id from {bookings} where booking.id = {booking.id}
-    """)
-  tx.delete(bookings, booking)
+  tx.delete(rows.booking, booking)
+  tx.insert(rows.cancellation, HostCancellation { booking_id })
 }
 
 fn Booking.check_not_begun(self, today: Day) {
