@@ -1,5 +1,8 @@
 #!/usr/bin/env python3
-"""Travelers search and book at once, through two copies of the server, until a town is full."""
+"""Travelers search and book at once, through two copies of the server, until a town is full.
+
+Then each booking is canceled by its traveler and, at the same time, from each of its listings.
+"""
 import collections
 import datetime
 import random
@@ -25,6 +28,19 @@ def travel(number, token):
                 # An offer is only ever refused because someone else was quicker.
                 assert status == 409 and reply["code"] in ("booked", "cleaning"), (status, reply)
     return bookings
+
+
+def cancel_from_all_sides(host, traveler, booking):
+    """Only one may succeed, and the traveler has to be told if that was the host."""
+    path = f"/bookings/{booking['id']}"
+    hosts_paths = [f"/listings/{stay['listing_id']}/stays/{booking['id']}" for stay in booking["stays"]]
+    with ThreadPoolExecutor() as pool:
+        by_host = pool.map(lambda path: call(host, "DELETE", path, port=PORT + 1)[0], hosts_paths)
+        by_traveler = call(traveler, "DELETE", path)[0]
+
+    first, *others = sorted(by_host)
+    outcome = (by_traveler, first, call(traveler, "GET", path)[0])
+    assert outcome in [(204, 404, 404), (410, 204, 410)] and others in ([], [404]), (outcome, others)
 
 
 def days_between(first, last):
@@ -56,3 +72,9 @@ with server(), server(PORT + 1):
         assert all(days_between(a[1], b[0]) >= gap for a, b in zip(stored, stored[1:])), stored
 
     assert any(len(booking["stays"]) == 2 for bookings in confirmed for booking in bookings)
+
+    with ThreadPoolExecutor(len(travelers)) as pool:
+        booked = [(token, booking) for token, bookings in zip(travelers, confirmed) for booking in bookings]
+        list(pool.map(lambda pair: cancel_from_all_sides(host, *pair), booked))
+
+    assert all(ok(host, "GET", f"/listings/{listing}/stays")["items"] == [] for listing in cleaning_days)
