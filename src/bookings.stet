@@ -5,7 +5,7 @@ import format
 import json { Json }
 import sql { Row }
 import time { Date }
-import server/db { Page, Tx }
+import server/db { Db, Page, Tx }
 import server/http { Created, SignedIn }
 import server/owned
 import server/row
@@ -314,15 +314,35 @@ fn cancel(traveler: SignedIn<Text>, edit tx: Tx, id: Id<Bookings>) {
   tx.delete(access.own_bookings(traveler), booking)
 }
 
-data HostCancellation is Row { booking_id: Id<Bookings> }
-
 // This cancels the whole of a split stay, even if its other half has another host.
 fn cancel_as_host(host: SignedIn<Text>, edit tx: Tx, id: Int, booking_id: Id<Bookings>) {
+  // It only writes to the rows that were looked up for this host, listing and booking.
+  claim before call_off(_, written, _) {
+    any access.hosted_rows(_, caller, listing, wanted) returned some(hosted) {
+      caller.id == host.id and listing == id and wanted == booking_id and identical(written, hosted)
+    }
+  }
+
+  // A traveler is never turned out once their check-in day is over.
+  claim before call_off(_, _, canceled) {
+    any dates.today() returned today { today <= canceled.check_in.day_number() }
+  }
+
+  // A refusal writes nothing.
+  claim call_off.calls.size == if succeeds { 1 } else { 0 }
+  claim never uses Db.write except [call_off]
+
   rows = error.found(access.hosted_rows(edit tx, host, id, booking_id))
   booking = error.found(tx.find<Booking>(rows.booking, booking_id))
   booking.check_not_begun(dates.today())
+  call_off(edit tx, rows, booking)
+}
+
+data HostCancellation is Row { booking_id: Id<Bookings> }
+
+fn call_off(edit tx: Tx, rows: access.HostedRows, booking: Booking) {
   tx.delete(rows.booking, booking)
-  tx.insert(rows.cancellation, HostCancellation { booking_id })
+  tx.insert(rows.cancellation, HostCancellation { booking_id: booking.id })
 }
 
 fn Booking.check_not_begun(self, today: Day) {
