@@ -34,3 +34,36 @@ README.md or NOTES.md names each of these, and each can hurt a user. All but the
 - With 10,000 listings, two million priced nights and 200,000 stays, a search took about half a second at most, and a booking or a cancellation under 10 ms. slow/hardest_search.py passed.
 
 Upgrading from an older build wasn't tried, and nor was running across midnight.
+
+## 2027-01-08, a second review, of dd9d24c
+
+One more bug. The code hasn't changed, so the bug and the questions above still stand.
+
+### Bug: a token that has been ended can still write, and a staff token can undo its own ending
+
+**Input.** Sam is staff, and a thief has Sam's token.
+1. The thief sends the headers of `POST /accounts/SAM/token`, with `Content-Type: application/json` and `Content-Length: 2`, and holds back the body.
+2. The admin replaces Sam's token, and gets 201. The stolen token now gets 401 on a new request.
+3. A second after step 1, the thief sends the body, `{}`.
+
+**Right answer.** The thief gets 401, and the token that the admin issued goes on working. Ending a token is the only way to shut someone out, and README.md relies on it after a leak. Had the two requests run one at a time, in either order, the thief would have no working token.
+
+**What it did.** The thief got 201 and a new staff token, in 20 of 20 tries. That token works, and the one that the admin had just issued gets 401. The body can be held for up to 3 seconds, and later it gets 503.
+- **README.md's steps for a leaked admin token don't shut the thief out.** With the leaked token, the thief issued Sam's, and then repeated steps 1 and 3 each second, always with their newest token. They were still staff after `ADMIN_TOKEN` was changed and the server restarted, `update account set token_hash = null`, and new tokens for Sam and a traveler. They then issued themselves that traveler's token, and canceled the booking (5 of 5). They added no account, so the check of the table finds none. Running the update while the server was stopped did shut them out (5 of 5).
+- **No held body is needed.** A plain loop of `POST /accounts/SAM/token` kept the account through 297 of 300 replacements.
+- **A member's stolen token can write for those 3 seconds too,** against rule 7 of NOTES.md. The old token got 401, and the traveler saw their booking with the new one. A `DELETE /bookings/:id` that was held in the same way then got 204, and the booking was gone (20 of 20). A held `PATCH /listings/:id` set a host's price to 1 cent.
+
+### For the owner to decide
+
+8. **Should a booking be refused if its listing has moved since the search?** NOTES.md says that a search holds nothing. A host moved a listing 1,100 km after it was offered, and the offer was still booked, with 201. Only the coordinates in the booking's `place` show it. An order can insist on the total, the beds and the amenities, but not on where the place is.
+
+### What else was tried, and held
+- Upgrades from e79d503, d1b8192 and b0a368f, while six travelers booked splits, retried and canceled through both builds. No booking was lost or doubled, retries across builds were answered as NOTES.md says, and each old build started again afterwards.
+- An upgrade with 200,000 stays that had no places took 19 seconds, while the old build went on booking. With about four cancellations a second it gave up after a minute, as README.md warns, and it finished once the old build was stopped.
+- A split booking and a host's cancellation that began from 0.1 to 3 seconds before midnight, on a simulated clock with a slow database. The saved stays agreed with the replies, and so did retries on the next day.
+- 10,000 listings with the longest names, 100 amenities each and a million stays. A search with an exact offer took up to 1.4 seconds, and six at once took 2.5 seconds and 1.2 GB, while bookings went on.
+- Up to 32 hosts rewrote a year of prices at once, among bookings at their listings, and no request failed.
+- The limits on searches and keys held on the built server. Abandoned searches stopped computing, and one member's 800 hard searches didn't hold up another's.
+- A host who canceled 100 stays while paging through them missed none. Repeated, empty and badly escaped search parameters never dropped an amenity.
+
+A crash of Postgres itself wasn't tried, and nor was restoring a backup.
