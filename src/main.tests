@@ -1258,6 +1258,73 @@ test "a booking that races a change which still suits it has all of that change 
   })
 }
 
+// ## Tokens that end during a request
+
+// Sends the request's headers, does `meanwhile`, and then sends the rest of its body. The library
+// treats a request differently once it has waited for 3 seconds, so the test runs both ways.
+fn hold(client: TestClient, method: Str, path: Str, body: Str, meanwhile: fn()) -> Reply {
+  held_for = each(1s, 10s)
+  (_, reply) = tasks.all(
+    () => {
+      wait(100ms)
+      meanwhile()
+    },
+    () => client.with_slow_body(held_for).call(method, path, body),
+  )
+  reply
+}
+
+fn issue_token(account_id: Int) -> TestClient {
+  reply = admin().post("/accounts/{account_id}/token", "")
+  with_token("account {account_id}", reply.text_at("token"))
+}
+
+// Adds Sam, who is staff, as account 2.
+fn add_sam() -> TestClient {
+  expect admin().post("/accounts", `{"name": "sam", "role": "staff"}`).int_at("id") == 2
+  issue_token(2)
+}
+
+// This is README.md's advice for a leak.
+fn end_every_token() {
+  expect write_directly(["update account set token_hash = null"]) == "saved"
+}
+
+const new_staff: Str = `{"name": "eve", "role": "staff"}`
+
+test "a staff token that's ended while its request is held issues no token and adds no account" {
+  with_server(() => {
+    sam = add_sam()
+    (path, body) = each(("/accounts/2/token", `{}`), ("/accounts", new_staff))
+    if each(true, false) {
+      var renewed = anonymous()
+      expect hold(sam, "POST", path, body, () => renewed = issue_token(2)).status() == 401
+      expect hold(renewed, "POST", "/accounts/2/token", `{}`, () => {}).status() == 201
+    } else {
+      expect hold(sam, "POST", path, body, end_every_token).status() == 401
+      expect test_db.rows("select id from account where token_hash is not null").is_empty()
+    }
+
+    expect test_db.rows("select id from account").size == 2
+  })
+}
+
+test "a member's token that's replaced while its request is held changes nothing and sees nothing" {
+  with_server(() => {
+    (ann, bo) = add_booked_attic()
+    (member, id, method, path, body) = each(
+      (bo, 3, "DELETE", "/bookings/1", `{}`),
+      (bo, 3, "GET", "/bookings", `{}`),
+      (ann, 2, "DELETE", "/listings/1/stays/1", `{}`),
+      (ann, 2, "PATCH", "/listings/1", `{"nightly_cents": 1}`),
+    )
+    reply = hold(each(member, with_key(member, 1)), method, path, body, () => _ = issue_token(id))
+    expect reply.status() == 401 and reply.body == member.get("/bookings").body
+    expect count_bookings_and_stays() == (1, 1)
+    expect admin().get("/listings/1").int_at("nightly_cents") == 10_000
+  })
+}
+
 // ## One member's share
 
 fn copy_listing(id: Int, copies: Int) {
