@@ -8,3 +8,6 @@ limits src/main.stet
   // One file says which rows a statement can reach. Plain SQL can reach any (stet doc POSTGRES).
   only src/access may use server/tables
   nobody may use db.unchecked
+
+  // These callers may have lost their token since sign-in. Handlers take those of src/access.stet.
+  nobody may use http.SignedIn.admit, http.Staff.admit

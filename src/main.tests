@@ -1325,6 +1325,109 @@ test "a member's token that's replaced while its request is held changes nothing
   })
 }
 
+// Sam hosts Attic, as listing 1, and has booking 1 there.
+fn add_sam_with_booking() -> TestClient {
+  sam = add_sam()
+  expect book(sam, [stay(add_listing(sam, "Attic"), 1, 5)], 43_000).int_at("id") == 1
+  sam
+}
+
+// Sends a request to a server whose database is slow, and does `meanwhile`. The test runs again
+// for each head start, so that begins during each of the request's statements.
+fn interrupt(send: concurrent fn() -> Reply, meanwhile: fn()) -> Reply {
+  head_start = 50ms * each(0..=20)
+  set_peer("sql", :slow(50ms))
+  (_, reply) = tasks.all(
+    () => {
+      wait(head_start)
+      meanwhile()
+    },
+    () => {
+      wait(300ms)  // so that `meanwhile` can also be first
+      send()
+    },
+  )
+  set_peer("sql", :ok)
+  reply
+}
+
+// A request of Sam's to each route that writes.
+const every_write: List<(Text, Text, Text)> = [
+  ("POST", "/accounts", new_staff),
+  ("POST", "/accounts/2/token", ""),
+  ("POST", "/listings", listing_body("Barn")),
+  ("PATCH", "/listings/1", `{"nightly_cents": 1}`),
+  (
+    "PATCH",
+    "/listings/1/calendar",
+    `{"first_night": "2027-07-09", "last_night": "2027-07-09", "is_closed": true}`,
+  ),
+  (
+    "POST",
+    "/bookings",
+    json.object()
+      .put("guests", 1)
+      .put("stays", [stay(1, 9, 10)])
+      .put("total_cents", 13_000)
+      .finish(),
+  ),
+  ("DELETE", "/bookings/1", ""),
+  ("DELETE", "/listings/1/stays/1", ""),
+]
+
+test "once a token has been ended, no write that was under way with it changes a row" {
+  set_time_limit(5m)
+  (method, path, body) = each(every_write)
+  with_server(() => {
+    (sam, is_by_hand) = (add_sam_with_booking(), each(false, true))
+    before = test_db.read_rows()
+    var when_ended = List<scenarios.StoredRow>()
+    reply = interrupt(
+      () => sam.call(method, path, body),
+      () => {
+        if is_by_hand { end_every_token() } else { _ = issue_token(2) }
+        when_ended = test_db.read_rows()
+      },
+    )
+
+    expect test_db.read_rows() == when_ended
+    if reply.status() >= 300 {
+      // Only Sam's account has changed.
+      expect reply.status() == 401 and when_ended.size == before.size
+      expect when_ended.count(row => not before.has(row)) == 1
+    }
+  })
+}
+
+test "once a token has been ended, no read that was under way with it shows anything newer" {
+  set_time_limit(5m)
+  nights: Text = "/listings/1/calendar?first_night={july(1)}&last_night={july(5)}"
+  path = each("/bookings", "/bookings/1", "/listings", "/listings/1", "/listings/1/stays", nights)
+  with_server(() => {
+    sam = add_sam_with_booking()
+    before = sam.get(path)
+    reply = interrupt(
+      () => sam.get(path),
+      () => {
+        expect write_directly([
+          "update account set token_hash = null",
+          "update listing set name = 'Loft'",
+          "delete from booking",
+        ]) == "saved"
+      },
+    )
+
+    expect reply.status() == 401 or reply.body == before.body
+  })
+}
+
+// The library admits its caller first, in a transaction that can't take a lock.
+test "a body that's too large gets 413" {
+  with_server(() => {
+    expect add_sam().post(each("/listings", "/accounts"), " ".repeat(65_537)).status() == 413
+  })
+}
+
 // ## One member's share
 
 fn copy_listing(id: Int, copies: Int) {

@@ -37,9 +37,16 @@ def ok(token, method, path, body=None):
     return reply
 
 
+def add_account(name, role):
+    return ok(ADMIN_TOKEN, "POST", "/accounts", {"name": name, "role": role})["id"]
+
+
+def issue_token(account):
+    return ok(ADMIN_TOKEN, "POST", f"/accounts/{account}/token")["token"]
+
+
 def add_member(name):
-    account = ok(ADMIN_TOKEN, "POST", "/accounts", {"name": name, "role": "member"})
-    return ok(ADMIN_TOKEN, "POST", f"/accounts/{account['id']}/token")["token"]
+    return issue_token(add_account(name, "member"))
 
 
 def add_listing(host, **details):
