@@ -1,8 +1,7 @@
 # Notes
 
 ## Open questions about the spec
-- Should a host who cancels one half of a split stay cancel the other half too, even at another host's listing? The ticket doesn't mention splits. For now they do, by rule 5. The other host isn't told why the stay has left their list.
-- Should the second host of a split stay be able to cancel once the trip has begun, but their own half hasn't? For now they can't, since a host has as long as the traveler has. So a pipe that bursts there still leaves the stay standing, and `has_begun` shows that host that their stay is a second half.
+None.
 
 ## Rules that must always hold
 1. No two parties get the same listing for the same night, and a new guest always leaves the host their cleaning days, before and after.
@@ -18,6 +17,7 @@
 11. I'm never told that there's nothing, when one place, or two near enough, could take my trip on any dates that I allowed.
 12. Shifted splits cost me no other offer, unless better ranked offers fill my page.
 13. A host's cancellation never touches another booking, and one that's refused changes nothing.
+14. Once my token has been ended, it changes nothing more, by any route or any copy of the server.
 
 ## Other rules
 - A stay's first night decides its minimum length, and whether a guest may arrive.
@@ -35,10 +35,12 @@
 - A search shows each shift of a listing's dates as its own offer. Two listings, in each order, have at most one split on the requested dates, and one on shifted dates. That's their best ranked shift, and it's left out unless it ranks ahead of any split that they have on the requested dates. A split moves on the cheapest day, or the earliest of those.
 - A search holds nothing. A booking is refused if the nights have gone, or if the total has changed in either direction.
 - A traveler may book any stay that keeps the rules, whether or not a search offered it.
-- A booking can be canceled through its check-in day, only as a whole, by its traveler or the host of either of its listings, listed or not. For both halves of a split stay, that's the day on which the trip begins. It's then deleted. The service takes no payments.
+- A booking can be canceled through its check-in day, only as a whole, by its traveler or the host of either of its listings, listed or not. For both halves of a split stay, that's the day on which the trip begins, though `has_begun` can show a host that theirs is a second half. It's then deleted, and the other host isn't told why. The service takes no payments.
 - When a host cancels, the booking's id and its traveler are kept for good, so that the traveler gets `canceled_by_host`. That doesn't say which host it was. A member who booked their own listing may cancel by either route, and only the host's leads to that answer.
 - A retry of a booking that has since been canceled, by anyone, gets 409 with `already_done`, and books nothing.
 - A host sees the booking's id, dates and price at their own listing, but isn't told who the traveler is, or the other half. Any member can see which nights are booked at a listed place, and it's accepted that a host may work out the other half from that.
+- A request that's under way when its token is ended either counts as wholly before that, or gets 401. A search that's already been accepted may finish. `ADMIN_TOKEN` has ended once every copy that had it has stopped.
+- Adding an account or ending a token, even by hand in the database, waits for the writes that are being saved, and new ones wait for it.
 - Nights are on sale for the 1,095 days that begin today, and a trip has at most 90.
 - An amenity is 1 to 40 of a-z, 0-9 and _, and is matched exactly. A listing or a search may have 100.
 - A night costs at least a cent. A price or a fee is at most 10,000,000,000 cents, a party at most 100 guests, and cleaning at most 30 days.

@@ -1,16 +1,18 @@
 // Who is calling, and which rows they may reach. A statement takes each table from one of these
 // functions, and the library adds the owner's condition, so a handler can't forget it.
 
+import error
 import json { Json }
 import keys
 import sql { Row }
 import time { Date }
 import server/auth
 import server/db { Tx }
-import server/http { SignedIn, Staff }
+import server/http { SignedIn }
 import server/owned
 import server/row_ids
 import server/tables
+import server/verbs
 
 // ## Callers
 // Any member may both host and travel. Staff also manage the accounts.
@@ -23,23 +25,90 @@ pub Role is Row
 // The first migration adds this account, which is staff.
 pub const admin_id = 1
 
+// What a request signed in with. The admin's token is a setting. Every other is stored, as its
+// hash.
+pub type Token { pub readonly account_id: Int, stored_hash: [u8; 32]? }
+
+// The library keeps a member's rows, stored replies and limits under this name.
+pub fn Token.owner_id(self) -> Text { "{@account_id}" }
+
 data TokenOwner is Row { id: Int, role: Role }
 
-// The admin's token is a setting. Every other is stored, as its hash.
-pub fn sign_in(request: http.SignInRequest, admin_token: keys.Key) -> auth.SignIn<Text> {
+pub fn sign_in(request: http.SignInRequest, admin_token: keys.Key) -> auth.SignIn<Token> {
   proof = auth.verify_key("ADMIN_TOKEN", request.bearer(), admin_token) catch e {
     return auth.key_unavailable(e)
   }
 
   if proof is not none {
-    return auth.by_proof_lookup(proof, _ => :found("{admin_id}", Int(Role.staff)))
+    admin = Token { account_id: admin_id, stored_hash: none }
+    return auth.by_proof_lookup_with_id(proof, _ => :found(admin, Int(Role.staff)), Token.owner_id)
   }
 
-  auth.by_hash(request.bearer(), hash => {
-    owner = Accounts.whole().find_by_token<TokenOwner>("token_hash", hash) else return :unknown
-    :found("{owner.id}", Int(owner.role))
-  })
+  auth.by_hash_with_id(request.bearer(), hash => find_token(request, hash), Token.owner_id)
 }
+
+fn find_token(request: http.SignInRequest, hash: [u8; 32]) -> auth.LookupResult<Token> {
+  owner = Accounts.whole().find_by_token<TokenOwner>("token_hash", hash) else return :unknown
+
+  // The library then asks again once the body has come. Otherwise it would answer 503, and not 401,
+  // if the token was ended while a body took over 3 seconds.
+  if request.with_body() is none { return :down }
+  :found(Token { account_id: owner.id, stored_hash: hash }, Int(owner.role))
+}
+
+// A token can be ended just after `sign_in` has found it. So a handler takes a Member or Staff,
+// which looks for the token again in the handler's own transaction. A query then sees the database
+// as it was while they had their token, and a change holds the token until it's saved or undone.
+pub check Member { pub readonly id: Int, by: SignedIn<Token> }
+
+pub Member is verbs.Caller<Token> {
+  checks = ["token"]
+
+  fn admit(take by: SignedIn<Token>, _given: (), edit tx: Tx) -> Member {
+    if check_token(edit tx, by).may_write { hold_token(edit tx, by) }
+    Member { id: by.id.account_id, by }
+  }
+
+  fn rank(self) -> Int { @by.role }
+}
+
+// Staff can only reach rows through `lock_accounts`, and that's what holds their token.
+pub check Staff { by: http.Staff<Token> }
+
+pub Staff is verbs.Caller<Token> {
+  checks = ["token"]
+
+  fn admit(take by: http.Staff<Token>, _given: (), edit tx: Tx) -> Staff {
+    _ = check_token(edit tx, http.caller_of_staff(by))
+    Staff { by }
+  }
+
+  fn rank(self) -> Int { @by.role }
+}
+
+// A transaction that can't write can't lock a row either.
+data TxMode is Row { may_write: Bool }
+
+fn check_token(edit tx: Tx, by: SignedIn<Token>) -> TxMode {
+  tx.one<TxMode>("""
+    select current_setting('transaction_read_only') = 'off' as may_write from {token_account(by)}
+    """)
+    else fail token_ended()
+}
+
+// If the token was ended after this transaction began, the lock is a conflict, so it begins again.
+fn hold_token(edit tx: Tx, by: SignedIn<Token>) {
+  _ = tx.one<Int>("select id from {token_account(by)} for share") else fail token_ended()
+}
+
+// The caller's account, for as long as it has the token that they signed in with. The admin's
+// never has a stored one.
+fn token_account(by: SignedIn<Token>) -> sql.Writable<Accounts> {
+  Accounts.writable(by.owner()).where("token_hash is not distinct from {by.id.stored_hash}")
+}
+
+// These are the library's words for a token that it doesn't know.
+fn token_ended() -> error.Error { error.new(401, "sign in to do this") }
 
 // ## Tables
 
@@ -50,8 +119,13 @@ Accounts is tables.OfMember {
   member_column = "id"
 }
 
-pub fn accounts_for_staff(staff: Staff<Text>) -> sql.Writable<Accounts, sql.Everyone> {
-  Accounts.whole().for_staff(staff)
+// Waits for the writes that hold a token, and makes later ones wait. A lock on one row wouldn't do,
+// since Postgres lets those who share it pass a waiter, so a busy thief could hold it for good. The
+// table is locked before the caller's own token, so that staff can't wait for each other.
+pub fn lock_accounts(edit tx: Tx, staff: Staff) -> sql.Writable<Accounts, sql.Everyone> {
+  tx.execute("lock table account in exclusive mode")
+  hold_token(edit tx, http.caller_of_staff(staff.by))
+  Accounts.whole().for_staff(staff.by)
 }
 
 // A listing is its host's to change, and anyone's to find.
@@ -67,26 +141,22 @@ pub Listings is row_ids.Table {
   fn column() -> row_ids.Column { Listings.whole().ids_in("id") }
 }
 
-pub fn account_id(caller: SignedIn<Text>) -> Int {
-  caller.id.to_int() else panic("sign_in names each caller by their account's id")
-}
-
-pub fn own_listings(host: SignedIn<Text>) -> sql.Writable<Listings, sql.Everyone> {
-  Listings.rows().restrict_to("host_id = {account_id(host)}")
+pub fn own_listings(host: Member) -> sql.Writable<Listings, sql.Everyone> {
+  Listings.rows().restrict_to("host_id = {host.id}")
 }
 
 pub fn listed() -> sql.Rows<Listings> { Listings.rows().where("is_listed").read_only() }
 
 // An unlisted listing is seen only by its host.
-pub fn visible_listings(caller: SignedIn<Text>) -> sql.Rows<Listings> {
-  Listings.rows().where("is_listed or host_id = {account_id(caller)}").read_only()
+pub fn visible_listings(caller: Member) -> sql.Rows<Listings> {
+  Listings.rows().where("is_listed or host_id = {caller.id}").read_only()
 }
 
 // The nights that have their own price or rules.
 pub type SpecialNights {}
 SpecialNights is tables.Shared { name = "special_night" }
 
-pub fn own_special_nights(host: SignedIn<Text>) -> sql.Writable<SpecialNights, sql.Everyone> {
+pub fn own_special_nights(host: Member) -> sql.Writable<SpecialNights, sql.Everyone> {
   SpecialNights.rows().restrict_to("listing_id in (select listing.id from {own_listings(host)})")
 }
 
@@ -106,19 +176,19 @@ pub Bookings is row_ids.Table {
   fn column() -> row_ids.Column { Bookings.whole().ids_in("id") }
 }
 
-pub fn own_bookings(traveler: SignedIn<Text>) -> sql.Writable<Bookings> {
-  Bookings.writable(traveler.owner())
+pub fn own_bookings(traveler: Member) -> sql.Writable<Bookings> {
+  Bookings.writable(traveler.by.owner())
 }
 
 // A stay is the part of a booking that's at one listing.
 pub type Stays {}
 Stays is tables.Shared { name = "stay" }
 
-pub fn own_stays(traveler: SignedIn<Text>) -> sql.Writable<Stays, sql.Everyone> {
+pub fn own_stays(traveler: Member) -> sql.Writable<Stays, sql.Everyone> {
   Stays.rows().restrict_to("booking_id in (select booking.id from {own_bookings(traveler)})")
 }
 
-pub fn stays_hosted_by(host: SignedIn<Text>) -> sql.Rows<Stays> {
+pub fn stays_hosted_by(host: Member) -> sql.Rows<Stays> {
   Stays.rows().where("listing_id in (select listing.id from {own_listings(host)})").read_only()
 }
 
@@ -137,8 +207,8 @@ HostCancellations is tables.OfMember {
   member_column = "traveler_id"
 }
 
-pub fn cancellations_for(traveler: SignedIn<Text>) -> sql.Rows<HostCancellations> {
-  HostCancellations.readable(traveler.owner())
+pub fn cancellations_for(traveler: Member) -> sql.Rows<HostCancellations> {
+  HostCancellations.readable(traveler.by.owner())
 }
 
 // The two rows of a traveler's that a host needs to cancel one booking. The host mustn't be shown
@@ -151,7 +221,7 @@ pub data HostedRows {
 // Returns none unless the listing is this host's, and the booking has a stay there.
 pub fn hosted_rows(
   edit tx: Tx,
-  host: SignedIn<Text>,
+  host: Member,
   listing_id: Int,
   id: row_ids.Id<Bookings>,
 ) -> HostedRows? {

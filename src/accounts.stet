@@ -4,12 +4,12 @@ import json { Json }
 import sql { Row }
 import server/auth
 import server/db { Tx }
-import server/http { Created, Staff }
+import server/http { Created }
 import server/row
 import server/verbs { Verbs }
-import ./access { Role }
+import ./access { Role, Staff }
 
-pub fn add_routes(edit router: http.Router<Text>) {
+pub fn add_routes(edit router: http.Router<access.Token>) {
   router.change("POST /accounts", add_account)
 
   // A token is never stored, so a retry can't be sent the same one. It gets a new one.
@@ -21,22 +21,21 @@ type Name = Text where 1 <= it.char_count() <= 100
 data NewAccount is Json { name: Name, role: Role }
 data Added is Json, Row { id: Int }
 
-fn add_account(staff: Staff<Text>, edit tx: Tx, new: NewAccount) -> Created<Added> {
+fn add_account(staff: Staff, edit tx: Tx, new: NewAccount) -> Created<Added> {
+  accounts = access.lock_accounts(edit tx, staff)
   Created(row.required(tx.execute_one<Added>("""
-    insert into {access.accounts_for_staff(staff)} (name, role) values ({new.name}, {new.role})
-    returning *
+    insert into {accounts} (name, role) values ({new.name}, {new.role}) returning *
     """)))
 }
 
 // The account's last token stops working. `must_change` fails with 404 if no row matches.
-fn replace_token(staff: Staff<Text>, edit tx: Tx, id: Int) -> http.Response {
+fn replace_token(staff: Staff, edit tx: Tx, id: Int) -> http.Response {
   if id == access.admin_id {
     fail error.conflict("To replace the admin's token, change ADMIN_TOKEN.", code: "is_admin")
   }
 
+  accounts = access.lock_accounts(edit tx, staff)
   token = auth.new_token()
-  tx.must_change(
-    "update {access.accounts_for_staff(staff)} set token_hash = {token.hash} where id = {id}"
-  )
+  tx.must_change("update {accounts} set token_hash = {token.hash} where id = {id}")
   http.json_with_token(201, "token", token)
 }

@@ -6,12 +6,12 @@ import json { Json }
 import sql { Row }
 import time { Date }
 import server/db { Db, Page, Tx }
-import server/http { Created, SignedIn }
+import server/http { Created }
 import server/owned
 import server/row
 import server/row_ids { Id }
 import server/verbs { Verbs }
-import ./access { Bookings }
+import ./access { Bookings, Member }
 import ./dates
 import ./inventory
 import ./orders { Order, Visit }
@@ -19,7 +19,7 @@ import ./rules/calendar { Day, Span }
 import ./rules/quotes { Leg, Place, Quote }
 import ./rules/units { Amenities }
 
-pub fn add_routes(edit router: http.Router<Text>) {
+pub fn add_routes(edit router: http.Router<access.Token>) {
   router.change("POST /bookings", book)
   router.query("GET /bookings", list_bookings)
   router.query("GET /bookings/:id", show_booking)
@@ -64,7 +64,7 @@ data BookingView is Json { booking: format.Flat<Booking>, stays: List<Stay> }
 // ## Booking
 
 // This is one transaction, so a failure at any point leaves both halves free.
-fn book(traveler: SignedIn<Text>, edit tx: Tx, order: Order) -> Created<BookingView> {
+fn book(traveler: Member, edit tx: Tx, order: Order) -> Created<BookingView> {
   // What's saved keeps every rule, and has the party, listings, dates and total that were sent.
   claim before save(_, owner, guests, saved, checked) {
     owner.id == traveler.id
@@ -138,7 +138,7 @@ fn load_listed(edit tx: Tx, id: Int, span: Span) -> Place {
   places.first_where(place => place.id == id) else fail error.not_found("There's no listing {id}.")
 }
 
-fn check_quota(edit tx: Tx, traveler: SignedIn<Text>) {
+fn check_quota(edit tx: Tx, traveler: Member) {
   upcoming = row.required(tx.one<Int>("""
     select count(*) from {access.own_bookings(traveler)}
     where check_out > {Date.from_day_number(dates.today())}
@@ -170,13 +170,7 @@ spec fn was_inserted(leg: Leg) -> Bool {
   any insert_stay(_, _, _, stay) returned _ { stay.records(leg) }
 }
 
-fn save(
-  edit tx: Tx,
-  traveler: SignedIn<Text>,
-  guests: Int,
-  quote: Quote,
-  visits: [Visit],
-) -> BookingView {
+fn save(edit tx: Tx, traveler: Member, guests: Int, quote: Quote, visits: [Visit]) -> BookingView {
   proved require every leg in quote.legs() {
     any visit in visits { visit.place.id == leg.listing_id }
   }
@@ -247,7 +241,7 @@ fn booked_place(visits: [Visit], listing_id: Int) -> BookedPlace {
 
 data NewBooking { guests: Int, check_in: Date, check_out: Date, total_cents: Int }
 
-fn insert_booking(edit tx: Tx, traveler: SignedIn<Text>, new: NewBooking) -> Booking {
+fn insert_booking(edit tx: Tx, traveler: Member, new: NewBooking) -> Booking {
   row.required(tx.execute_one<Booking>("""
     insert into {access.own_bookings(traveler)} (guests, check_in, check_out, total_cents)
     values ({new.guests}, {new.check_in}, {new.check_out}, {new.total_cents})
@@ -255,7 +249,7 @@ fn insert_booking(edit tx: Tx, traveler: SignedIn<Text>, new: NewBooking) -> Boo
     """))
 }
 
-fn insert_stay(edit tx: Tx, traveler: SignedIn<Text>, id: Id<Bookings>, stay: Stay) -> Stay {
+fn insert_stay(edit tx: Tx, traveler: Member, id: Id<Bookings>, stay: Stay) -> Stay {
   tx.execute_one<Stay>("""
     insert into {access.own_stays(traveler)} (
       booking_id, listing_id, check_in, check_out, nights_cents, cleaning_fee_cents,
@@ -272,18 +266,18 @@ fn insert_stay(edit tx: Tx, traveler: SignedIn<Text>, id: Id<Bookings>, stay: St
 
 type Paging = owned.Wanted<100>
 
-fn list_bookings(traveler: SignedIn<Text>, edit tx: Tx, paging: Paging) -> Page<BookingView> {
+fn list_bookings(traveler: Member, edit tx: Tx, paging: Paging) -> Page<BookingView> {
   page = tx.page<Booking>(access.own_bookings(traveler), "id", paging.page())
   Page { items: with_stays(edit tx, traveler, page.items), next: page.next }
 }
 
-fn show_booking(traveler: SignedIn<Text>, edit tx: Tx, id: Id<Bookings>) -> BookingView {
+fn show_booking(traveler: Member, edit tx: Tx, id: Id<Bookings>) -> BookingView {
   booking = find_own_booking(edit tx, traveler, id)
   with_stays(edit tx, traveler, [booking])[0]
 }
 
 // Fails with 410 if it was theirs until a host canceled it, and with 404 for any other id.
-fn find_own_booking(edit tx: Tx, traveler: SignedIn<Text>, id: Id<Bookings>) -> Booking {
+fn find_own_booking(edit tx: Tx, traveler: Member, id: Id<Bookings>) -> Booking {
   if tx.find<Booking>(access.own_bookings(traveler), id) is some(booking) { return booking }
 
   _ = error.found(
@@ -296,7 +290,7 @@ fn find_own_booking(edit tx: Tx, traveler: SignedIn<Text>, id: Id<Bookings>) -> 
 
 data StayRow is Row { booking_id: Id<Bookings>, stay: Stay }
 
-fn with_stays(edit tx: Tx, traveler: SignedIn<Text>, bookings: [Booking]) -> List<BookingView> {
+fn with_stays(edit tx: Tx, traveler: Member, bookings: [Booking]) -> List<BookingView> {
   rows = tx.all<StayRow>("""
     select * from {access.own_stays(traveler)}
     where booking_id = any({bookings.map(booking => booking.id)}) order by check_in
@@ -308,14 +302,14 @@ fn with_stays(edit tx: Tx, traveler: SignedIn<Text>, bookings: [Booking]) -> Lis
 }
 
 // Deleting a booking deletes its stays, so both halves go together.
-fn cancel(traveler: SignedIn<Text>, edit tx: Tx, id: Id<Bookings>) {
+fn cancel(traveler: Member, edit tx: Tx, id: Id<Bookings>) {
   booking = find_own_booking(edit tx, traveler, id)
   booking.check_not_begun(dates.today())
   tx.delete(access.own_bookings(traveler), booking)
 }
 
 // This cancels the whole of a split stay, even if its other half has another host.
-fn cancel_as_host(host: SignedIn<Text>, edit tx: Tx, id: Int, booking_id: Id<Bookings>) {
+fn cancel_as_host(host: Member, edit tx: Tx, id: Int, booking_id: Id<Bookings>) {
   // It only writes to the rows that were looked up for this host, listing and booking.
   claim before call_off(_, written, _) {
     any access.hosted_rows(_, caller, listing, wanted) returned some(hosted) {
@@ -360,12 +354,7 @@ data HostedStay is Json, Row {
   cleaning_fee_cents: Int,
 }
 
-fn list_hosted_stays(
-  host: SignedIn<Text>,
-  edit tx: Tx,
-  id: Int,
-  paging: Paging,
-) -> Page<HostedStay> {
+fn list_hosted_stays(host: Member, edit tx: Tx, id: Int, paging: Paging) -> Page<HostedStay> {
   _ = error.found(tx.one<Int>("select id from {access.own_listings(host)} where id = {id}"))
   tx.page<HostedStay>(
     access.stays_hosted_by(host).where("listing_id = {id}"),

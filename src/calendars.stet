@@ -4,15 +4,15 @@ import json { Json }
 import sql { Row }
 import time { Date }
 import server/db { Tx }
-import server/http { SignedIn }
+import server/http
 import server/verbs { Verbs }
-import ./access
+import ./access { Member }
 import ./dates
 import ./inventory
 import ./rules/calendar { Day, SpecialTerms }
 import ./rules/units { NightCount, NightlyCents, Weekdays }
 
-pub fn add_routes(edit router: http.Router<Text>) {
+pub fn add_routes(edit router: http.Router<access.Token>) {
   router.query("GET /listings/:id/calendar", show_calendar)
   router.change("PATCH /listings/:id/calendar", change_calendar)
 }
@@ -30,7 +30,7 @@ data NightView {
 
 data CalendarView is Json { nights: List<NightView> }
 
-fn show_calendar(caller: SignedIn<Text>, edit tx: Tx, id: Int, range: NightRange) -> CalendarView {
+fn show_calendar(caller: Member, edit tx: Tx, id: Int, range: NightRange) -> CalendarView {
   window = dates.nights_through(range.first_night, range.last_night)
   places = inventory.load(edit tx, access.visible_listings(caller).where("id = {id}"), window)
   place = places.first() else fail error.not_found()
@@ -85,7 +85,7 @@ fn CalendarChange.applied_to(self, before: SpecialTerms, day: Day) -> SpecialTer
 data NightRow is Row { listing_id: Int, night: Date, special: SpecialTerms }
 
 // Stays that are already booked keep their dates and prices.
-fn change_calendar(host: SignedIn<Text>, edit tx: Tx, id: Int, change: CalendarChange) {
+fn change_calendar(host: Member, edit tx: Tx, id: Int, change: CalendarChange) {
   _ = error.found(tx.one<Int>("select id from {access.own_listings(host)} where id = {id}"))
   span = dates.nights_through(change.first_night, change.last_night)
   special_nights = access.own_special_nights(host)

@@ -178,5 +178,19 @@ pub Migrations is db.Schema {
           traveler_id bigint not null references account)
         """,
     ),
+    // Ending tokens by hand takes the lock that `access.lock_accounts` does. So a busy thief can't
+    // hold the update up, or make it fail with a deadlock.
+    db.step(
+      "lock_accounts_to_end_tokens",
+      """
+        create function lock_accounts() returns trigger language plpgsql as $$
+          begin
+            lock table account in exclusive mode;
+            return null;
+          end $$;
+        create trigger lock_accounts before update of token_hash on account
+          for each statement execute function lock_accounts()
+        """,
+    ),
   ]
 }

@@ -4,20 +4,20 @@ import format
 import json { Json }
 import sql { Row }
 import server/db { Page, Tx }
-import server/http { Created, SignedIn }
+import server/http { Created }
 import server/owned
 import server/row
 import server/row_ids { Id }
 import server/verbs { Verbs }
-import ./access { Listings }
+import ./access { Listings, Member }
 import ./rules/geo { Latitude, Longitude, Position }
 import ./rules/units {
   Amenities, CleaningDays, FeeCents, GuestCount, NightCount, NightlyCents, Weekday, Weekdays,
 }
 
-pub fn add_routes(edit router: http.Router<Text>) {
+pub fn add_routes(edit router: http.Router<access.Token>) {
   router.change("POST /listings", add_listing)
-  router.read("GET /listings", list_own_listings)
+  router.query("GET /listings", list_own_listings)
   router.query("GET /listings/:id", show_listing)
   router.change("PATCH /listings/:id", change_listing)
 }
@@ -47,7 +47,7 @@ data ListingRow is Row { id: Id<Listings>, details: Details, position: Position 
 
 fn ListingRow.view(self) -> ListingView { ListingView { id: @id, details: format.Flat(@details) } }
 
-fn add_listing(host: SignedIn<Text>, edit tx: Tx, new: Details) -> Created<ListingView> {
+fn add_listing(host: Member, edit tx: Tx, new: Details) -> Created<ListingView> {
   listings = access.own_listings(host)
   if row.required(tx.one<Int>("select count(*) from {listings}")) >= max_listings_per_host {
     fail error.conflict(
@@ -62,7 +62,7 @@ fn add_listing(host: SignedIn<Text>, edit tx: Tx, new: Details) -> Created<Listi
       host_id, name, latitude, longitude, x, y, z, max_guests, amenities, nightly_cents,
       cleaning_fee_cents, min_nights, arrival_days, cleaning_days, is_listed)
     values (
-      {access.account_id(host)}, {new.name}, {new.latitude}, {new.longitude},
+      {host.id}, {new.name}, {new.latitude}, {new.longitude},
       {position.x}, {position.y}, {position.z}, {new.max_guests}, {new.amenities}::text[],
       {new.nightly_cents}, {new.cleaning_fee_cents}, {new.min_nights}, {new.arrival_days}::text[],
       {new.cleaning_days}, {new.is_listed})
@@ -71,18 +71,18 @@ fn add_listing(host: SignedIn<Text>, edit tx: Tx, new: Details) -> Created<Listi
   Created(ListingView { id, details: format.Flat(new) })
 }
 
-fn list_own_listings(host: SignedIn<Text>, paging: owned.Wanted<100>) -> Page<ListingView> {
-  page = db.page<ListingRow>(access.own_listings(host), "id", paging.page())
+fn list_own_listings(host: Member, edit tx: Tx, paging: owned.Wanted<100>) -> Page<ListingView> {
+  page = tx.page<ListingRow>(access.own_listings(host), "id", paging.page())
   Page { items: page.items.map(listing => listing.view()), next: page.next }
 }
 
-fn show_listing(caller: SignedIn<Text>, edit tx: Tx, id: Id<Listings>) -> ListingView {
+fn show_listing(caller: Member, edit tx: Tx, id: Id<Listings>) -> ListingView {
   error.found(tx.find<ListingRow>(access.visible_listings(caller), id)).view()
 }
 
 // Stays that are already booked keep their dates, prices and places.
 fn change_listing(
-  host: SignedIn<Text>,
+  host: Member,
   edit tx: Tx,
   id: Id<Listings>,
   patch: http.Patch<Details>,

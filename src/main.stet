@@ -30,7 +30,7 @@ claim never uses Db.write except [
   listings.change_listing,
 ]
 
-fn add_routes(edit router: http.Router<Text>) {
+fn add_routes(edit router: http.Router<access.Token>) {
   accounts.add_routes(edit router)
   listings.add_routes(edit router)
   calendars.add_routes(edit router)

@@ -2,15 +2,20 @@
 // many one member can leave there. Every request passes through it, so a new route is covered too.
 import server/http
 import server/rate
+import ./access { Token }
 
 pub data KeyLimit { per_day: Int }
 
-pub KeyLimit is http.Order<Text> {
-  fn answer(self, edit arrived: http.Arrived<Text>, steps: http.OrderSteps<Text>) -> http.Response {
+pub KeyLimit is http.Order<Token> {
+  fn answer(
+    self,
+    edit arrived: http.Arrived<Token>,
+    steps: http.OrderSteps<Token>,
+  ) -> http.Response {
     arrived.require_path()
     route = arrived.require_route()
-    if is_write_with_key(arrived.request()) and arrived.caller() is some(member) {
-      rate.enforce(rate.Rate { name: "keys", n: @per_day, per: 24h }, member)
+    if is_write_with_key(arrived.request()) and arrived.caller() is some(token) {
+      rate.enforce(rate.Rate { name: "keys", n: @per_day, per: 24h }, token.owner_id())
     }
 
     arrived.run(steps, route)

@@ -6,11 +6,11 @@ import tasks
 import time { Date }
 import url
 import server/db
-import server/http { SignedIn }
+import server/http
 import server/row
 import server/slots
 import server/verbs { Verbs }
-import ./access
+import ./access { Member }
 import ./dates
 import ./inventory
 import ./rules/calendar { Day }
@@ -20,7 +20,7 @@ import ./rules/quotes { Leg, Party, Place }
 import ./rules/search
 import ./rules/units { Amenities, GuestCount }
 
-pub fn add_routes(edit router: http.Router<Text>) {
+pub fn add_routes(edit router: http.Router<access.Token>) {
   // The largest search computes for seconds. That happens on another thread.
   router.with(http.Options { cpu: 25s }, group => group.read("GET /search", search_stays))
 }
@@ -140,7 +140,7 @@ data OfferView {
 
 data Results is Json { offers: List<OfferView> }
 
-fn search_stays(_: SignedIn<Text>, call: http.Request, query: Search) -> Results {
+fn search_stays(_: Member, call: http.Request, query: Search) -> Results {
   // It searches all that was loaded, for what the traveler sent.
   claim before search.best_offers(places, asked) {
     query.asks_for(asked)
