@@ -1428,6 +1428,40 @@ test "a body that's too large gets 413" {
   })
 }
 
+// ## Listings that change during a booking
+
+// While a traveler sends `order`, the host sends `change`, and then lists the stays at their
+// listing. Returns the booking's reply, and whether the host saw a stay.
+fn race_host(
+  host: TestClient,
+  listing_id: Int,
+  change: fn() -> Reply,
+  order: concurrent fn() -> Reply,
+) -> (Reply, Bool) {
+  var was_seen = false
+  booked = interrupt(order, () => {
+    expect change().status() is 200 | 204
+    was_seen = host.get("/listings/{listing_id}/stays").int_at("items.size") == 1
+  })
+
+  (booked, was_seen)
+}
+
+test "a booking that races the closing of a night is on its host's list by then, or is refused" {
+  set_time_limit(5m)
+  with_server(() => {
+    (ann, bo) = add_attic_and_barn()
+    (booked, was_seen) = race_host(
+      ann,
+      1,
+      () => set_nights(ann, 1, 2, 2, `"is_closed": true`),
+      () => book(bo, [stay(1, 1, 5)], 43_000),
+    )
+    expect booked.status() == if was_seen { 201 } else { 409 }
+    expect was_seen or booked.text_at("code") == "closed"
+  })
+}
+
 // ## One member's share
 
 fn copy_listing(id: Int, copies: Int) {
