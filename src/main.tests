@@ -1462,6 +1462,48 @@ test "a booking that races the closing of a night is on its host's list by then,
   })
 }
 
+// Each term that a host can set, for a night or for the listing, with the refusal that it leads to.
+table Term      | is_nightly: Bool | change: Str               | refusal: Str {
+  closed_night  | true             | `"is_closed": true`       | "409 closed"
+  night_price   | true             | `"nightly_cents": 20000`  | "409 price_changed"
+  night_minimum | true             | `"min_nights": 5`         | "409 too_short"
+  night_arrival | true             | `"arrival_days": []`      | "409 no_arrival"
+  price         | false            | `"nightly_cents": 20000`  | "409 price_changed"
+  fee           | false            | `"cleaning_fee_cents": 0` | "409 price_changed"
+  minimum       | false            | `"min_nights": 5`         | "409 too_short"
+  arrival       | false            | `"arrival_days": []`      | "409 no_arrival"
+  beds          | false            | `"max_guests": 1`         | "409 unsuitable"
+  amenities     | false            | `"amenities": []`         | "409 unsuitable"
+  unlisted      | false            | `"is_listed": false`      | "404"
+}
+
+fn Term.send(self, host: TestClient, id: Int) -> Reply {
+  if @is_nightly { return set_nights(host, id, 7, 8, @change) }
+  host.patch("/listings/{id}", "\{{@change}}")
+}
+
+test "once any change to a listing is answered, no stay appears there on the old terms" {
+  set_time_limit(5m)
+  (term, is_split) = (each(Term.all), each(false, true))
+  with_server(() => {
+    (ann, bo) = add_attic_and_barn()
+    (booked, was_seen) = race_host(
+      bo,
+      2,
+      () => term.send(bo, 2),
+      () => {
+        if is_split { return book(ann, [stay(1, 1, 7), stay(2, 7, 11)], 115_000) }
+        book(ann, [stay(2, 7, 11)], 52_000)
+      },
+    )
+
+    status = booked.status()
+    answer: Text = if status == 409 { "409 {booked.text_at("code")}" } else { "{status}" }
+    expect answer == if was_seen { "201" } else { term.refusal }
+    expect was_seen or count_bookings_and_stays() == (0, 0)
+  })
+}
+
 // ## One member's share
 
 fn copy_listing(id: Int, copies: Int) {
