@@ -18,11 +18,13 @@ None.
 12. Shifted splits cost me no other offer, unless better ranked offers fill my page.
 13. A host's cancellation never touches another booking, and one that's refused changes nothing.
 14. Once my token has been ended, it changes nothing more, by any route or any copy of the server.
+15. Once my change to a listing is answered, no stay appears there that was sold on the old terms.
 
 ## Other rules
 - A stay's first night decides its minimum length, and whether a guest may arrive.
 - `cleaning_days` is the number of empty nights between one guest's check-out and the next one's check-in. With 0 they may be the same day. Cleaning may fall on closed nights.
 - A new booking follows the host's rules as they are then, including the cleaning days after an older booking. A host's later changes, even closing the nights or unlisting the place, leave existing bookings as they are.
+- If a booking and a host's change meet, either the stay is on the host's list by the time that their change is answered, or the booking is judged by the changed listing.
 - A stay's `place` is its listing's name, latitude, longitude, `max_guests` and all of its amenities, from the one state of the listing that the booking was checked against.
 - A booking from before places were kept has its listings' values from when this version first started, listed or not. Those may no longer suit its party.
 - A retry gets its first reply unchanged, so one whose booking was made by an older build has no `place`. Looking the booking up shows it.

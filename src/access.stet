@@ -147,6 +147,15 @@ pub fn own_listings(host: Member) -> sql.Writable<Listings, sql.Everyone> {
 
 pub fn listed() -> sql.Rows<Listings> { Listings.rows().where("is_listed").read_only() }
 
+// Keeps these listings as they are until the commit, since a host's change has to wait. If one was
+// saved after this transaction began, the lock is a conflict, so it begins again. The lock isn't
+// shared, or a stream of bookings could keep the host waiting for good. Listings are taken in one
+// order, so that two split stays can't wait for each other.
+pub fn lock_listed(edit tx: Tx, ids: [Int]) {
+  listings = Listings.rows().where("is_listed and id = any({ids})")
+  _ = tx.all<Int>("select id from {listings} order by id for no key update")
+}
+
 // An unlisted listing is seen only by its host.
 pub fn visible_listings(caller: Member) -> sql.Rows<Listings> {
   Listings.rows().where("is_listed or host_id = {caller.id}").read_only()
@@ -156,8 +165,10 @@ pub fn visible_listings(caller: Member) -> sql.Rows<Listings> {
 pub type SpecialNights {}
 SpecialNights is tables.Shared { name = "special_night" }
 
-pub fn own_special_nights(host: Member) -> sql.Writable<SpecialNights, sql.Everyone> {
-  SpecialNights.rows().restrict_to("listing_id in (select listing.id from {own_listings(host)})")
+// This reads just the one listing, or a host's changes to different calendars would conflict.
+pub fn own_special_nights(host: Member, id: Int) -> sql.Writable<SpecialNights, sql.Everyone> {
+  listing = own_listings(host).where("id = {id}")
+  SpecialNights.rows().restrict_to("listing_id in (select listing.id from {listing})")
 }
 
 pub fn special_nights_of(listing_ids: [Int]) -> sql.Rows<SpecialNights> {

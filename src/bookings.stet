@@ -105,6 +105,7 @@ fn book(traveler: Member, edit tx: Tx, order: Order) -> Created<BookingView> {
 
   claim if succeeds { save.calls.size == 1 and save never failed }
 
+  access.lock_listed(edit tx, order.stays.map(wanted => wanted.listing_id))
   visits = load_visits(edit tx, order, dates.today())
   quote = order.quote(visits)
   check_quota(edit tx, traveler)

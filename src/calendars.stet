@@ -86,9 +86,9 @@ data NightRow is Row { listing_id: Int, night: Date, special: SpecialTerms }
 
 // Stays that are already booked keep their dates and prices.
 fn change_calendar(host: Member, edit tx: Tx, id: Int, change: CalendarChange) {
-  _ = error.found(tx.one<Int>("select id from {access.own_listings(host)} where id = {id}"))
+  touch_listing(edit tx, host, id)
   span = dates.nights_through(change.first_night, change.last_night)
-  special_nights = access.own_special_nights(host)
+  special_nights = access.own_special_nights(host, id)
   removed = tx.execute_all<NightRow>("""
     delete from {special_nights}
     where listing_id = {id} and night between {change.first_night} and {change.last_night}
@@ -105,4 +105,12 @@ fn change_calendar(host: Member, edit tx: Tx, id: Int, change: CalendarChange) {
   }
 
   _ = tx.insert_all(special_nights, rows)
+}
+
+// A booking locks its listing's row and not the nights, so this writes to that row. Locking it
+// wouldn't do, since a booking that had waited would go on with the nights as they were before.
+fn touch_listing(edit tx: Tx, host: Member, id: Int) {
+  _ = error.found(tx.execute_one<Int>("""
+    update {access.own_listings(host)} set is_listed = is_listed where id = {id} returning id
+    """))
 }
