@@ -1043,7 +1043,7 @@ fn count_bookings_and_stays() -> (Int, Int) {
 // Sends two requests to a server whose database is slow. The test runs again for each head start,
 // so the second request begins during each of the first one's statements.
 fn race(send: concurrent fn(Int) -> Reply) -> List<Reply> {
-  head_start = 50ms * each(0..=20)
+  head_start = 50ms * each(0..=24)
   set_peer("sql", :slow(50ms))
   replies = tasks.map_index(2, i => {
     wait(head_start * i)
@@ -1335,7 +1335,7 @@ fn add_sam_with_booking() -> TestClient {
 // Sends a request to a server whose database is slow, and does `meanwhile`. The test runs again
 // for each head start, so that begins during each of the request's statements.
 fn interrupt(send: concurrent fn() -> Reply, meanwhile: fn()) -> Reply {
-  head_start = 50ms * each(0..=20)
+  head_start = 50ms * each(0..=30)
   set_peer("sql", :slow(50ms))
   (_, reply) = tasks.all(
     () => {
