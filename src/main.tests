@@ -467,6 +467,65 @@ test "a stay that an older build saves gets its place, before the upgrade or aft
   })
 }
 
+// ## The area of a booking
+
+fn book_within(client: TestClient, area: Str, stays: [WantedStay], total_cents: Int) -> Reply {
+  order = json.object().put("guests", 2).put("stays", stays).put("total_cents", total_cents)
+  client.post("/bookings", order.put("area", json.decode<json.RawJson>(area)).finish())
+}
+
+fn around_attic(radius_km: Int) -> Text {
+  json.object().put("latitude", 43).put("longitude", 5).put("radius_km", radius_km).finish()
+}
+
+fn is_outside_area(reply: Reply) -> Bool {
+  reply.status() == 409 and reply.text_at("code") == "outside_area"
+}
+
+test "a listing that has moved out of a booking's area isn't booked" {
+  with_server(() => {
+    (ann, bo) = add_attic_and_barn()
+    for moved in [`{"latitude": 53}`, `{"latitude": 43.10}`] {
+      expect ann.patch("/listings/1", moved).status() == 200
+      expect is_outside_area(book_within(bo, around_attic(10), [stay(1, 1, 5)], 43_000))
+    }
+
+    expect ann.patch("/listings/1", `{"latitude": 43.08}`).status() == 200
+    expect book_within(bo, around_attic(10), [stay(1, 1, 5)], 43_000).status() == 201
+    expect ann.patch("/listings/1", `{"latitude": 53}`).status() == 200
+    expect book(bo, [stay(1, 5, 9)], 43_000).status() == 201
+    expect book_within(bo, "null", [stay(1, 9, 13)], 43_000).status() == 201
+
+    // An area can't be used to find an unlisted place.
+    expect ann.patch("/listings/1", `{"is_listed": false}`).status() == 200
+    expect book_within(bo, around_attic(10), [stay(1, 13, 17)], 43_000).status() == 404
+  })
+}
+
+test "both halves of a split have to be in a booking's area, which has a search's ranges" {
+  with_server(() => {
+    (ann, _) = add_attic_and_barn()
+    stays = each([stay(1, 1, 7), stay(2, 7, 11)], [stay(2, 1, 5), stay(1, 5, 11)])
+    expect is_outside_area(book_within(ann, around_attic(2), stays, 115_000))
+    for area in [
+      around_attic(0),
+      around_attic(101),
+      `{"latitude": 43, "longitude": 5}`,
+      `{"latitude": 43, "radius_km": 3}`,
+      `{"longitude": 5, "radius_km": 3}`,
+      `{"latitude": 90.5, "longitude": 5, "radius_km": 3}`,
+      `{"latitude": 43, "longitude": 365, "radius_km": 3}`,
+      `{"latitude": 43, "longitude": 5, "radius_km": 2.5}`,
+      `{"latitude": 43, "longitude": 5, "radius_km": 3, "radius_miles": 1}`,
+    ] {
+      expect book_within(ann, area, stays, 115_000).status() == 400
+    }
+
+    expect count_bookings_and_stays() == (0, 0)
+    expect book_within(ann, around_attic(3), stays, 115_000).status() == 201
+  })
+}
+
 // ## A host's cancellations
 
 fn call_off(host: TestClient, listing_id: Int, booking_id: Int) -> Reply {
