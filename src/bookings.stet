@@ -83,6 +83,15 @@ fn book(traveler: Member, edit tx: Tx, order: Order) -> Created<BookingView> {
       and every wanted in order.amenities { stay.place.amenities.has(wanted) }
   }
 
+  // No stay is saved at a listing that's outside the traveler's area.
+  claim before insert_stay(_, _, _, stay) {
+    if order.area is some(area) {
+      any load_visits(_, _, _) returned visits {
+        any visit in visits { visit.place.id == stay.listing_id and visit.is_in(area) }
+      }
+    }
+  }
+
   // Its nights are on sale as of today, and the traveler has room for another booking.
   claim before load_visits(_, _, day) {
     any dates.today() returned today { today == day }

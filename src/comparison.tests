@@ -4,9 +4,10 @@ import json
 import random { Rng }
 import time
 import server/scenarios { Reply, TestClient, move_clock }
-import ./plain_service { Booking, Details, Edit, Listing, Offer, Order, Service, Wanted, date }
+import ./plain_service {
+  Area, Booking, Details, Edit, Listing, Offer, Order, Service, Wanted, date,
+}
 import ./rules/calendar { Span }
-import ./rules/geo
 import ./rules/offers { Request }
 import ./rules/quotes { Party }
 import ./rules/units { Amenities }
@@ -122,8 +123,7 @@ fn Comparison.look_at_calendar(self, id: Int) {
 }
 
 fn Comparison.search(edit self) {
-  (latitude, longitude) = @draw_spot(0.02)
-  radius_km = pick(edit @rng, [2, 3, 4, 10, 100])
+  area = @draw_area()
   stay = @draw_span(14)
   request = Request {
     party: @draw_party(),
@@ -137,7 +137,7 @@ fn Comparison.search(edit self) {
   }
 
   var query: List<Text> = [
-    "latitude={latitude}&longitude={longitude}&radius_km={radius_km}",
+    "latitude={area.latitude}&longitude={area.longitude}&radius_km={area.radius_km}",
     "check_in={date(request.stay.start)}&check_out={date(request.stay.end)}",
     "max_shift_days={request.max_shift_days}&max_move_km={request.max_move_km}",
     "limit={request.limit}&guests={request.party.guests}",
@@ -146,14 +146,14 @@ fn Comparison.search(edit self) {
   if request.latest_check_out is some(day) { query.push("latest_check_out={date(day)}") }
   needs = request.party.amenities.map(name => "amenity={name}")
   found = read_list<Offer>(@traveler.get("/search?{(query + needs).join("&")}"), "offers")
-  expect found == @plain.search(geo.position(latitude, longitude), radius_km, request)
+  expect found == @plain.search(area, request)
   for offer in found { @seen.add(offer.kind) }
 
-  // Whatever is offered can be booked.
+  // Whatever is offered can be booked, within the area that was searched.
   if @rng.chance(0.3) and @rng.choice(found) is some(offer) {
     Party { guests, amenities } = request.party
     stays = json.decode<List<Wanted>>(json.encode(offer.stays))
-    order = Order { guests, amenities, stays, total_cents: offer.total_cents }
+    order = Order { guests, amenities, area, stays, total_cents: offer.total_cents }
     expect @plain.broken_rules(order).is_empty()
     @book(order)
   }
@@ -217,6 +217,11 @@ fn Comparison.draw_spot(edit self, max_degrees: F64) -> (F64, F64) {
   (latitude, if longitude > 180.0 { longitude - 360.0 } else { longitude })
 }
 
+fn Comparison.draw_area(edit self) -> Area {
+  (latitude, longitude) = @draw_spot(0.02)
+  Area { latitude, longitude, radius_km: pick(edit @rng, [2, 3, 4, 10, 100]) }
+}
+
 fn Comparison.draw_weekdays(edit self) -> List<Text> {
   @rng.sample(plain_service.weekdays, pick(edit @rng, [2, 5, 7, 7]))
 }
@@ -270,6 +275,7 @@ fn Comparison.draw_any_order(edit self, is_split: Bool) -> Order {
   }
 
   Party { guests, amenities } = @draw_party()
+  area: Area? = if @rng.chance(0.3) { @draw_area() } else { none }
   total_cents = @plain.total(stays) + pick(edit @rng, [0, 0, 0, 0, 0, 0, 1, -1])
-  Order { guests, amenities, stays, total_cents }
+  Order { guests, amenities, area, stays, total_cents }
 }

@@ -982,7 +982,7 @@ test "of a pair's shifts that tie, the earlier is offered, unless the traveler c
 
 // ## The edges of what's loaded
 
-test "the area reaches exactly its radius, in every direction" {
+test "the area of a search or a booking reaches exactly its radius, in every direction" {
   with_server(() => {
     (ann, center) = (add_member("ann"), geo.position(43.0, 5.0))
     inside = [(3000, 0, 0), (0, 3000, 0), (0, 0, 3000), (1000, -2000, 2000)]
@@ -1001,6 +1001,10 @@ test "the area reaches exactly its radius, in every direction" {
     }
 
     expect offered(search(ann, 1, 3, "&radius_km=3"), "stays.0.listing_id") == "1 2 3 4 5 6 7 8"
+    for id in 1..=16 {
+      reply = book_within(ann, around_attic(3), [stay(id, 1, 3)], 23_000)
+      expect if id <= 8 { reply.status() == 201 } else { is_outside_area(reply) }
+    }
   })
 }
 
@@ -1087,7 +1091,7 @@ test "a long comparison meets every kind of offer, and of answer to a booking" {
     expected = """
       exact shifted split shifted_split accepted_1 accepted_2 not_on_sale not_found unsuitable booked
       cleaning closed no_arrival too_short not_consecutive same_listing too_far price_changed
-      call_off_204 call_off_404
+      outside_area call_off_204 call_off_404
       """
     for outcome in expected.words() { expect seen.has(outcome) }
   })
@@ -1533,6 +1537,7 @@ table Term      | is_nightly: Bool | change: Str               | refusal: Str {
   arrival       | false            | `"arrival_days": []`      | "409 no_arrival"
   beds          | false            | `"max_guests": 1`         | "409 unsuitable"
   amenities     | false            | `"amenities": []`         | "409 unsuitable"
+  moved         | false            | `"latitude": 43.1`        | "409 outside_area"
   unlisted      | false            | `"is_listed": false`      | "404"
 }
 
@@ -1551,8 +1556,12 @@ test "once any change to a listing is answered, no stay appears there on the old
       2,
       () => term.send(bo, 2),
       () => {
-        if is_split { return book(ann, [stay(1, 1, 7), stay(2, 7, 11)], 115_000) }
-        book(ann, [stay(2, 7, 11)], 52_000)
+        area = around_attic(10)
+        if is_split {
+          return book_within(ann, area, [stay(1, 1, 7), stay(2, 7, 11)], 115_000)
+        }
+
+        book_within(ann, area, [stay(2, 7, 11)], 52_000)
       },
     )
 

@@ -5,7 +5,7 @@ import json { Json }
 import time { Date }
 import ./dates
 import ./rules/calendar { Day, Refusal, Span }
-import ./rules/geo
+import ./rules/geo { Area }
 import ./rules/quotes { Leg, Party, Place, Quote, SplitRefusal }
 import ./rules/units { Amenities, GuestCount }
 
@@ -16,6 +16,7 @@ pub type WantedStays = List<WantedStay> where 1 <= it.size <= 2, "must have one 
 pub data Order is Json {
   guests: GuestCount,
   amenities: Amenities = [],
+  area: Area?,
   stays: WantedStays,
   total_cents: Int,
 }
@@ -35,10 +36,21 @@ pub spec fn Order.is_loaded_as(self, visits: [Visit]) -> Bool {
   visits.size == @stays.size and every at, wanted in @stays { visits[at].is_for(wanted) }
 }
 
-// Rules 1 to 4 of NOTES.md, and the limit on a trip's length.
+pub spec fn Visit.is_in(self, area: Area) -> Bool {
+  (center, meters) = (geo.position(area.latitude, area.longitude), 1000 * area.radius_km)
+  geo.squared_distance(center, @place.position) <= meters * meters
+}
+
+// Rules 1 to 4 and 16 of NOTES.md, and the limit on a trip's length.
 pub spec fn Order.keeps_rules(self, visits: [Visit]) -> Bool {
   party = Party { guests: @guests, amenities: @amenities }
-  match visits {
+  is_in_area = if @area is some(area) {
+    every visit in visits { visit.is_in(area) }
+  } else {
+    true
+  }
+
+  is_in_area and match visits {
     [only] => only.place.takes(party, only.span) and @total_cents == only.place.total(only.span)
     [first, second] => first.place.takes(party, first.span)
       and second.place.takes(party, second.span)

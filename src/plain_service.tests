@@ -46,7 +46,15 @@ pub data ShownNight is Json {
 }
 
 pub data Wanted is Json { listing_id: Int, check_in: Date, check_out: Date }
-pub data Order is Json { guests: Int, amenities: Amenities, stays: List<Wanted>, total_cents: Int }
+pub data Area is Json { latitude: F64, longitude: F64, radius_km: Int }
+
+pub data Order is Json {
+  guests: Int,
+  amenities: Amenities,
+  area: Area?,
+  stays: List<Wanted>,
+  total_cents: Int,
+}
 
 pub data BookedPlace is Json {
   name: Text,
@@ -137,6 +145,11 @@ fn Service.position(self, id: Int) -> geo.Position {
   geo.position(@listings[id].details.latitude, @listings[id].details.longitude)
 }
 
+fn Service.is_inside(self, id: Int, area: Area) -> Bool {
+  center = geo.position(area.latitude, area.longitude)
+  model.meters_between(center, @position(id)) <= F64(area.radius_km * 1000)
+}
+
 // ## Bookings
 
 fn Service.priced(self, wanted: Wanted) -> Stay {
@@ -163,6 +176,10 @@ pub fn Service.broken_rules(self, order: Order) -> List<Text> {
     if not details.is_listed { codes.push("not_found") }
     if order.guests > details.max_guests { codes.push("unsuitable") }
     if order.amenities.any(name => not details.amenities.has(name)) { codes.push("unsuitable") }
+    if order.area is some(area) and not @is_inside(wanted.listing_id, area) {
+      codes.push("outside_area")
+    }
+
     if nights.any(night => night.is_closed) { codes.push("closed") }
     if not nights[0].takes_arrivals { codes.push("no_arrival") }
     if nights.size < nights[0].min_nights { codes.push("too_short") }
@@ -260,12 +277,8 @@ fn Service.place(self, id: Int, stay: Span) -> Place {
   }
 }
 
-pub fn Service.search(self, center: geo.Position, radius_km: Int, request: Request) -> List<Offer> {
-  ids = @listings.keys().filter(id => {
-    @listings[id].details.is_listed
-      and model.meters_between(center, @position(id)) <= F64(radius_km * 1000)
-  })
-
+pub fn Service.search(self, area: Area, request: Request) -> List<Offer> {
+  ids = @listings.keys().filter(id => @listings[id].details.is_listed and @is_inside(id, area))
   places = ids.map(id => @place(id, request.stay))
   model.search(places, request).map(found => @offer(found, request))
 }

@@ -14,7 +14,7 @@ import ./access { Member }
 import ./dates
 import ./inventory
 import ./rules/calendar { Day }
-import ./rules/geo { Latitude, Longitude, Position }
+import ./rules/geo { Latitude, Longitude, Position, RadiusKm }
 import ./rules/offers { Offer, OfferCount, MoveKm, Request, ShiftDays }
 import ./rules/quotes { Leg, Party, Place }
 import ./rules/search
@@ -37,8 +37,6 @@ const max_searches_per_member = 2
 // A hard search that waited for its turn can run out of time. It's stopped this much sooner, so
 // that it's refused as busy and doesn't end in a server error.
 const time_to_refuse = 500ms
-
-type RadiusKm = Int where 1 <= it <= 100
 
 data Search is http.Query {
   latitude: Latitude,
