@@ -19,6 +19,7 @@ None.
 13. A host's cancellation never touches another booking, and one that's refused changes nothing.
 14. Once my token has been ended, it changes nothing more, by any route or any copy of the server.
 15. Once my change to a listing is answered, no stay appears there that was sold on the old terms.
+16. I'm never booked outside an area that I gave.
 
 ## Other rules
 - A stay's first night decides its minimum length, and whether a guest may arrive.
@@ -36,6 +37,7 @@ None.
 - Both halves of a split stay are inside the searched area. Distances are straight lines.
 - A search shows each shift of a listing's dates as its own offer. Two listings, in each order, have at most one split on the requested dates, and one on shifted dates. That's their best ranked shift, and it's left out unless it ranks ahead of any split that they have on the requested dates. A split moves on the cheapest day, or the earliest of those.
 - A search holds nothing. A booking is refused if the nights have gone, or if the total has changed in either direction.
+- A booking's `area` is measured as a search's is, so its edge is inside, and `radius_km` is a whole number. A null `area` is like none. An order that breaks another rule too may get either refusal, but never `outside_area` for an unlisted listing.
 - A traveler may book any stay that keeps the rules, whether or not a search offered it.
 - A booking can be canceled through its check-in day, only as a whole, by its traveler or the host of either of its listings, listed or not. For both halves of a split stay, that's the day on which the trip begins, though `has_begun` can show a host that theirs is a second half. It's then deleted, and the other host isn't told why. The service takes no payments.
 - When a host cancels, the booking's id and its traveler are kept for good, so that the traveler gets `canceled_by_host`. That doesn't say which host it was. A member who booked their own listing may cancel by either route, and only the host's leads to that answer.

@@ -85,9 +85,9 @@ fn book(traveler: Member, edit tx: Tx, order: Order) -> Created<BookingView> {
 
   // No stay is saved at a listing that's outside the traveler's area.
   claim before insert_stay(_, _, _, stay) {
-    if order.area is some(area) {
-      any load_visits(_, _, _) returned visits {
-        any visit in visits { visit.place.id == stay.listing_id and visit.is_in(area) }
+    any load_visits(_, _, _) returned visits {
+      any visit in visits {
+        visit.place.id == stay.listing_id and visit.is_in(order.area)
       }
     }
   }

@@ -470,8 +470,9 @@ test "a stay that an older build saves gets its place, before the upgrade or aft
 // ## The area of a booking
 
 fn book_within(client: TestClient, area: Str, stays: [WantedStay], total_cents: Int) -> Reply {
-  order = json.object().put("guests", 2).put("stays", stays).put("total_cents", total_cents)
-  client.post("/bookings", order.put("area", json.decode<json.RawJson>(area)).finish())
+  party = json.object().put("guests", 2).put("amenities", ["wifi"])
+  order = party.put("area", json.decode<json.RawJson>(area)).put("stays", stays)
+  client.post("/bookings", order.put("total_cents", total_cents).finish())
 }
 
 fn around_attic(radius_km: Int) -> Text {

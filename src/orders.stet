@@ -36,7 +36,8 @@ pub spec fn Order.is_loaded_as(self, visits: [Visit]) -> Bool {
   visits.size == @stays.size and every at, wanted in @stays { visits[at].is_for(wanted) }
 }
 
-pub spec fn Visit.is_in(self, area: Area) -> Bool {
+pub spec fn Visit.is_in(self, given: Area?) -> Bool {
+  area = given else return true
   (center, meters) = (geo.position(area.latitude, area.longitude), 1000 * area.radius_km)
   geo.squared_distance(center, @place.position) <= meters * meters
 }
@@ -44,13 +45,7 @@ pub spec fn Visit.is_in(self, area: Area) -> Bool {
 // Rules 1 to 4 and 16 of NOTES.md, and the limit on a trip's length.
 pub spec fn Order.keeps_rules(self, visits: [Visit]) -> Bool {
   party = Party { guests: @guests, amenities: @amenities }
-  is_in_area = if @area is some(area) {
-    every visit in visits { visit.is_in(area) }
-  } else {
-    true
-  }
-
-  is_in_area and match visits {
+  visits.all(visit => visit.is_in(@area)) and match visits {
     [only] => only.place.takes(party, only.span) and @total_cents == only.place.total(only.span)
     [first, second] => first.place.takes(party, first.span)
       and second.place.takes(party, second.span)
@@ -76,6 +71,12 @@ pub fn Order.quote(self, visits: [Visit]) -> Quote {
   proved require @is_loaded_as(visits)
   claim succeeds == @keeps_rules(visits)
   claim if succeeds { @is_quoted_as(result, visits) }
+
+  for visit in visits {
+    if @area is some(area) and not area.has(visit.place.position) {
+      fail error.conflict("Listing {visit.place.id} is outside the area.", code: "outside_area")
+    }
+  }
 
   quote = quote_trip(Party { guests: @guests, amenities: @amenities }, visits)
   if quote.total_cents != @total_cents {

@@ -56,6 +56,11 @@ pub type RadiusKm = Int where 1 <= it <= 100
 
 pub data Area { latitude: Latitude, longitude: Longitude, radius_km: RadiusKm }
 
+// A search asks the database the same question.
+pub fn Area.has(self, place: Position) -> Bool {
+  position(@latitude, @longitude).is_within(place, @radius_km * 1000)
+}
+
 test "a hundredth of a degree is 1,112 m, even across the date line or a pole" {
   expect 1110 <= position(43.0, 5.0).meters_to(position(43.01, 5.0)) <= 1114
   expect 1110 <= position(0.0, 179.995).meters_to(position(0.0, -179.995)) <= 1114
