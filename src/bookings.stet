@@ -104,7 +104,8 @@ fn book(traveler: Member, edit tx: Tx, order: Order) -> Created<BookingView> {
 
   // An order that keeps every rule is saved, once, unless the quota or the database stops it.
   claim if fails {
-    load_visits failed _
+    access.lock_listed failed _
+      or load_visits failed _
       or check_quota failed _
       or save failed _
       or any load_visits(_, _, _) returned visits {
