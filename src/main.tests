@@ -728,6 +728,30 @@ test "a booking that its traveler canceled isn't found, by them or by its host" 
   })
 }
 
+test "a booking that a host canceled is listed for its traveler alone, with its dates and places" {
+  with_server(() => {
+    (ann, bo) = add_attic_and_barn()
+    cy = add_member("cy")
+    expect book_attic_and_barn(cy).status() == 201
+    expect book(cy, [stay(1, 1, 5)], 43_000).status() == 201
+    expect cy.delete("/bookings/2").status() == 204
+    expect bo.patch("/listings/2", `{"name": "Byre", "is_listed": false}`).status() == 200
+    expect call_off(bo, 2, 1).status() == 204
+    if each(false, true) {
+      kill()
+      start([])
+    }
+
+    expect cy.get("/cancellations").json_at("items")
+      == `[{"id":1,"check_in":"2027-03-31","check_out":"2027-04-10","places":["Attic","Barn"]}]`
+    for other in [ann, bo, admin(), add_member("di")] {
+      expect other.get("/cancellations").body == `{"items":[]}`
+    }
+
+    expect is_canceled_by_host(cy.get("/bookings/1"))
+  })
+}
+
 // ## Searches
 
 fn search(client: TestClient, check_in: Int, check_out: Int, more: Str = "") -> Reply {
