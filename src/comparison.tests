@@ -5,7 +5,7 @@ import random { Rng }
 import time
 import server/scenarios { Reply, TestClient, move_clock }
 import ./plain_service {
-  Area, Booking, Details, Edit, Listing, Offer, Order, Service, Wanted, date,
+  Area, Booking, Cancellation, Details, Edit, Listing, Offer, Order, Service, Wanted, date,
 }
 import ./rules/calendar { Span }
 import ./rules/offers { Request }
@@ -56,6 +56,7 @@ pub fn run(
   for id in comparison.plain.listings.keys() { comparison.look_at_calendar(id) }
   expect read_list<Booking>(traveler.get("/bookings?limit=100"), "items")
     == comparison.plain.bookings
+  expect read_cancellations(traveler) == comparison.plain.canceled_by_host
   for id in comparison.ever_booked {
     expect traveler.get("/bookings/{id}").status() == comparison.plain.look_up(id)
   }
@@ -65,6 +66,16 @@ pub fn run(
 
 fn read_list<T: json.Json + Owned>(reply: Reply, field: Str) -> List<T> {
   json.decode_strict<List<T>>(reply.json_at(field))
+}
+
+data Cancellations is json.Json { items: List<Cancellation>, next: Text? }
+
+// Reads them all, a short page at a time.
+fn read_cancellations(traveler: TestClient, query: Str = "") -> List<Cancellation> {
+  page = json.decode_strict<Cancellations>(traveler.get("/cancellations?limit=2{query}").body)
+  next = page.next else return page.items
+  expect page.items.size == 2
+  page.items + read_cancellations(traveler, "&after={next}")
 }
 
 // ## Requests

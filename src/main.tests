@@ -1841,7 +1841,8 @@ test "the database itself refuses new halves that have a gap or an overlap" {
 
 // The replies to each read, and to writes that are refused, for ids up to 4.
 fn seen_by(client: TestClient) -> List<Text> {
-  var replies: List<Reply> = [client.get("/listings"), client.get("/bookings")]
+  var replies: List<Reply> =
+    ["/listings", "/bookings", "/cancellations"].map(path => client.get(path))
   for more in ["", "&guests=2", "&amenity=wifi"] { replies.push(search(client, 2, 4, more)) }
   for id in 1..=4 {
     replies += [
@@ -1919,7 +1920,11 @@ fn set_up_member(name: Str) -> Customer {
   _ = book(member, [stay(ids[0], 1, 3), stay(ids[1], 3, 5)], 46_000)
   _ = book(member, [stay(ids[0], 7, 9)], 23_000)
   _ = search(member, 10, 12)
-  for path in ["/listings", "/bookings", "/listings/{ids[0]}/stays"] {
+  for _ in 0..2 {
+    _ = call_off(member, ids[1], book(member, [stay(ids[1], 7, 9)], 23_000).int_at("id"))
+  }
+
+  for path in ["/listings", "/bookings", "/cancellations", "/listings/{ids[0]}/stays"] {
     _ = member.get("{path}?after={member.get("{path}?limit=1").text_at("next")}")
   }
 

@@ -84,6 +84,8 @@ pub data Booking is Json {
   stays: List<Stay>,
 }
 
+pub data Cancellation is Json { id: Int, check_in: Date, check_out: Date, places: List<Text> }
+
 pub data Offer is Json {
   kind: Text,
   total_cents: Int,
@@ -101,7 +103,7 @@ pub data Service {
   today: Int,
   listings: Map<Int, Listing> = Map(),
   bookings: List<Booking> = [],
-  canceled_by_host: List<Int> = [],
+  canceled_by_host: List<Cancellation> = [],
 }
 
 // Day 0 was a Thursday.
@@ -221,7 +223,7 @@ pub fn Service.booking(self, id: Int, order: Order) -> Booking {
 // Each of these returns the status of the reply.
 
 pub fn Service.look_up(self, id: Int) -> Int {
-  if @canceled_by_host.has(id) { return 410 }
+  if @canceled_by_host.any(canceled => canceled.id == id) { return 410 }
   if @bookings.any(booking => booking.id == id) { 200 } else { 404 }
 }
 
@@ -236,7 +238,13 @@ pub fn Service.call_off(edit self, listing_id: Int, id: Int) -> Int {
   booking = @bookings.first_where(booking => booking.id == id) else return 404
   if not booking.stays.any(stay => stay.listing_id == listing_id) { return 404 }
   status = @cancel(id)
-  if status == 204 { @canceled_by_host.push(id) }
+  if status == 204 {
+    Booking { check_in, check_out, stays, .. } = booking
+    places = stays.filter_map(stay => stay.place?.name)
+    @canceled_by_host.push(Cancellation { id, check_in, check_out, places })
+    @canceled_by_host.sort_by(canceled => canceled.id)
+  }
+
   status
 }
 
