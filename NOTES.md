@@ -40,7 +40,7 @@ None.
 - A booking's `area` is measured as a search's is, so its edge is inside, and `radius_km` is a whole number. A null `area` is like none. An order that breaks another rule too may get either refusal, but never `outside_area` for an unlisted listing.
 - A traveler may book any stay that keeps the rules, whether or not a search offered it.
 - A booking can be canceled through its check-in day, only as a whole, by its traveler or the host of either of its listings, listed or not. For both halves of a split stay, that's the day on which the trip begins, though `has_begun` can show a host that theirs is a second half. It's then deleted, and the other host isn't told why. The service takes no payments.
-- When a host cancels, the booking's id and its traveler are kept for good, so that the traveler gets `canceled_by_host`. That doesn't say which host it was. A member who booked their own listing may cancel by either route, and only the host's leads to that answer.
+- When a host cancels, the booking's id, traveler, dates and the names of its places are kept for good, so that the traveler gets `canceled_by_host` and finds it among their cancellations. Neither says which host it was. A member who booked their own listing may cancel by either route, and only the host's leads to those.
 - A retry of a booking that has since been canceled, by anyone, gets 409 with `already_done`, and books nothing.
 - A host sees the booking's id, dates and price at their own listing, but isn't told who the traveler is, or the other half. Any member can see which nights are booked at a listed place, and it's accepted that a host may work out the other half from that.
 - A request that's under way when its token is ended either counts as wholly before that, or gets 401. A search that's already been accepted may finish. `ADMIN_TOKEN` has ended once every copy that had it has stopped.

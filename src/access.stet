@@ -222,10 +222,11 @@ pub fn cancellations_for(traveler: Member) -> sql.Rows<HostCancellations> {
   HostCancellations.readable(traveler.by.owner())
 }
 
-// The two rows of a traveler's that a host needs to cancel one booking. The host mustn't be shown
-// them, since they tell of the traveler and the whole trip.
+// The rows of a traveler's that a host needs to cancel one booking. The host mustn't be shown them,
+// since they tell of the traveler and the whole trip.
 pub data HostedRows {
   booking: sql.Writable<Bookings>,
+  stays: sql.Rows<Stays>,
   cancellation: sql.Writable<HostCancellations>,
 }
 
@@ -241,6 +242,7 @@ pub fn hosted_rows(
   traveler = try owned.owner_by_row_in(edit tx, Bookings.whole(), "id", id)
   HostedRows {
     booking: Bookings.writable(traveler).restrict_to("id = {id}"),
+    stays: Stays.rows().where("booking_id = {id}").read_only(),
     cancellation: HostCancellations.writable(traveler).restrict_to("booking_id = {id}"),
   }
 }

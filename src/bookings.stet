@@ -24,6 +24,7 @@ pub fn add_routes(edit router: http.Router<access.Token>) {
   router.query("GET /bookings", list_bookings)
   router.query("GET /bookings/:id", show_booking)
   router.change("DELETE /bookings/:id", cancel)
+  router.query("GET /cancellations", list_cancellations)
   router.query("GET /listings/:id/stays", list_hosted_stays)
   router.change("DELETE /listings/:id/stays/:booking_id", cancel_as_host)
 }
@@ -343,11 +344,25 @@ fn cancel_as_host(host: Member, edit tx: Tx, id: Int, booking_id: Id<Bookings>) 
   call_off(edit tx, rows, booking)
 }
 
-data HostCancellation is Row { booking_id: Id<Bookings> }
+// One that an older build saved has only its id.
+data HostCancellation is Json {
+  id: Id<Bookings>,
+  check_in: Date?,
+  check_out: Date?,
+  places: List<Text>?,
+}
+
+HostCancellation is Row { id as "booking_id" }
 
 fn call_off(edit tx: Tx, rows: access.HostedRows, booking: Booking) {
+  Booking { id, check_in, check_out, .. } = booking
+  places = tx.all<Text>("select name from {rows.stays} order by check_in")
   tx.delete(rows.booking, booking)
-  tx.insert(rows.cancellation, HostCancellation { booking_id: booking.id })
+  tx.insert(rows.cancellation, HostCancellation { id, check_in, check_out, places })
+}
+
+fn list_cancellations(traveler: Member, edit tx: Tx, paging: Paging) -> Page<HostCancellation> {
+  tx.page<HostCancellation>(access.cancellations_for(traveler), "booking_id", paging.page())
 }
 
 fn Booking.check_not_begun(self, today: Day) {

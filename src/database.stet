@@ -192,5 +192,22 @@ pub Migrations is db.Schema {
           for each statement execute function lock_accounts()
         """,
     ),
+    // These are null for a booking that an older build canceled.
+    db.step(
+      "add_canceled_trip",
+      """
+        alter table host_cancellation
+          add column check_in date,
+          add column check_out date,
+          add column places text[]
+        """,
+    ),
+    db.step(
+      "index_host_cancellation",
+      """
+        create index concurrently if not exists host_cancellation_by_traveler
+        on host_cancellation (traveler_id, booking_id)
+        """,
+    ),
   ]
 }

@@ -752,6 +752,29 @@ test "a booking that a host canceled is listed for its traveler alone, with its 
   })
 }
 
+test "a cancellation has its places in the trip's order, whatever their names" {
+  with_server(() => {
+    ann = add_member("ann")
+    (first, second) = each(("NULL", `A \"b\", {c} \\`), ("Twin", "Twin"))
+    (later, earlier) = (add_listing(ann, second), add_listing(ann, first))
+    expect book(ann, [stay(earlier, 1, 3), stay(later, 3, 5)], 46_000).status() == 201
+    expect call_off(ann, later, 1).status() == 204
+    expect ann.get("/cancellations").json_at("items.0.places") == "[\"{first}\",\"{second}\"]"
+  })
+}
+
+test "a cancellation that an older build saved has only its id" {
+  rows: Sql = """
+    insert into account (name, role, token_hash)
+    values ('ann', 'member', sha256(convert_to(repeat('2', 32), 'UTF8')));
+    insert into host_cancellation values (7, 2)
+    """
+  test_db.run(main, database.Migrations.steps[..19], inserts: [rows], () => {
+    expect old_member(2).get("/cancellations").body == `{"items":[{"id":7}]}`
+    expect is_canceled_by_host(old_member(2).get("/bookings/7"))
+  })
+}
+
 // ## Searches
 
 fn search(client: TestClient, check_in: Int, check_out: Int, more: Str = "") -> Reply {
@@ -1490,7 +1513,15 @@ test "once a token has been ended, no write that was under way with it changes a
 test "once a token has been ended, no read that was under way with it shows anything newer" {
   set_time_limit(5m)
   nights: Text = "/listings/1/calendar?first_night={july(1)}&last_night={july(5)}"
-  path = each("/bookings", "/bookings/1", "/listings", "/listings/1", "/listings/1/stays", nights)
+  path = each(
+    "/bookings",
+    "/bookings/1",
+    "/cancellations",
+    "/listings",
+    "/listings/1",
+    "/listings/1/stays",
+    nights,
+  )
   with_server(() => {
     sam = add_sam_with_booking()
     before = sam.get(path)
@@ -1501,6 +1532,7 @@ test "once a token has been ended, no read that was under way with it shows anyt
           "update account set token_hash = null",
           "update listing set name = 'Loft'",
           "delete from booking",
+          "insert into host_cancellation values (1, 2)",
         ]) == "saved"
       },
     )
@@ -1915,7 +1947,9 @@ test "no other route gives away an unlisted listing" {
 fn set_up_member(name: Str) -> Customer {
   member = add_member(name)
   ids = [add_listing(member, name), add_listing(member, name)]
-  _ = set_nights(member, ids[0], 20, 21, `"min_nights": 2`)
+
+  // The access test would take a number for an id if it were the same as one.
+  _ = set_nights(member, ids[0], 20, 21, `"min_nights": 77`)
   _ = member.get("/listings/{ids[0]}/calendar?first_night={july(1)}&last_night={july(2)}")
   _ = book(member, [stay(ids[0], 1, 3), stay(ids[1], 3, 5)], 46_000)
   _ = book(member, [stay(ids[0], 7, 9)], 23_000)

@@ -1,5 +1,5 @@
 #!/usr/bin/env python3
-"""Fills a page with split stays, at places with the longest names and the most amenities."""
+"""Fills a page with split stays, at places with the longest names and the most amenities, and cancels them."""
 import sys
 
 sys.dont_write_bytecode = True
@@ -19,3 +19,8 @@ with server():
 
     assert timed("one booking", traveler, f"/bookings/{bookings[0]['id']}") == bookings[0]
     assert timed("100 bookings", traveler, "/bookings")["items"] == bookings
+
+    for booking in reversed(bookings):
+        ok(host, "DELETE", f"/listings/{listings[0]}/stays/{booking['id']}")
+    canceled = timed("100 cancellations", traveler, "/cancellations")["items"]
+    assert [(item["id"], item["places"]) for item in canceled] == [(booking["id"], [PLACE["name"]] * 2) for booking in bookings]
