@@ -25,8 +25,7 @@ pub Role is Row
 // The first migration adds this account, which is staff.
 pub const admin_id = 1
 
-// What a request signed in with. The admin's token is a setting. Every other is stored, as its
-// hash.
+// The admin's token is a setting. Every other is stored, as its hash.
 pub type Token { pub readonly account_id: Int, stored_hash: [u8; 32]? }
 
 // The library keeps a member's rows, stored replies and limits under this name.
@@ -68,8 +67,6 @@ pub Member is verbs.Caller<Token> {
     if check_token(edit tx, by).may_write { hold_token(edit tx, by) }
     Member { id: by.id.account_id, by }
   }
-
-  fn rank(self) -> Int { @by.role }
 }
 
 // Staff can only reach rows through `lock_accounts`, and that's what holds their token.
@@ -82,8 +79,6 @@ pub Staff is verbs.Caller<Token> {
     _ = check_token(edit tx, http.caller_of_staff(by))
     Staff { by }
   }
-
-  fn rank(self) -> Int { @by.role }
 }
 
 // A transaction that can't write can't lock a row either.

@@ -55,8 +55,8 @@ fn main() {
   // Check the settings first, since a migration can't be undone.
   http_config.validate(host)
 
-  // Transactions behave as if they ran one at a time, across all copies of the server. So what a
-  // handler has checked is still true when it commits.
+  // Transactions behave as if they ran one at a time, across all copies of the server. That needn't
+  // be the order of their answers, so access.stet also locks tokens and listings.
   var opened = db.open_from_settings(db.all_serializable())
   opened.migrate<database.Migrations>()
 
