@@ -1,5 +1,7 @@
 # Reviews
 
+Both bugs below have since been fixed, and the owner has answered all eight questions. NOTES.md has the rules as they are today.
+
 ## 2027-01-08, of 21ff69c
 
 One bug, in a race that's a few milliseconds wide.
