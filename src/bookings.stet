@@ -323,14 +323,14 @@ fn cancel(traveler: Member, edit tx: Tx, id: Id<Bookings>) {
 // This cancels the whole of a split stay, even if its other half has another host.
 fn cancel_as_host(host: Member, edit tx: Tx, id: Int, booking_id: Id<Bookings>) {
   // It only writes to the rows that were looked up for this host, listing and booking.
-  claim before call_off(_, written, _) {
+  claim before call_off(_, written, _, _) {
     any access.hosted_rows(_, caller, listing, wanted) returned some(hosted) {
       caller.id == host.id and listing == id and wanted == booking_id and identical(written, hosted)
     }
   }
 
   // A traveler is never turned out once their check-in day is over.
-  claim before call_off(_, _, canceled) {
+  claim before call_off(_, _, canceled, _) {
     any dates.today() returned today { today <= canceled.check_in.day_number() }
   }
 
@@ -341,7 +341,8 @@ fn cancel_as_host(host: Member, edit tx: Tx, id: Int, booking_id: Id<Bookings>) 
   rows = error.found(access.hosted_rows(edit tx, host, id, booking_id))
   booking = error.found(tx.find<Booking>(rows.booking, booking_id))
   booking.check_not_begun(dates.today())
-  call_off(edit tx, rows, booking)
+  places = tx.all<Text>("select name from {rows.stays} order by check_in")
+  call_off(edit tx, rows, booking, places)
 }
 
 // One that an older build saved has only its id.
@@ -354,9 +355,8 @@ data HostCancellation is Json {
 
 HostCancellation is Row { id as "booking_id" }
 
-fn call_off(edit tx: Tx, rows: access.HostedRows, booking: Booking) {
+fn call_off(edit tx: Tx, rows: access.HostedRows, booking: Booking, places: List<Text>) {
   Booking { id, check_in, check_out, .. } = booking
-  places = tx.all<Text>("select name from {rows.stays} order by check_in")
   tx.delete(rows.booking, booking)
   tx.insert(rows.cancellation, HostCancellation { id, check_in, check_out, places })
 }
