@@ -43,7 +43,7 @@ None.
 - When a host cancels, the booking's id, traveler, dates and the names of its places are kept for good, so that the traveler gets `canceled_by_host` and finds it among their cancellations. Neither says which host it was. A member who booked their own listing may cancel by either route, and only the host's leads to those.
 - A retry of a booking that has since been canceled, by anyone, gets 409 with `already_done`, and books nothing.
 - A host sees the booking's id, dates and price at their own listing, but isn't told who the traveler is, or the other half. Any member can see which nights are booked at a listed place, and it's accepted that a host may work out the other half from that.
-- A request that's under way when its token is ended either counts as wholly before that, or gets 401. A search that's already been accepted may finish. `ADMIN_TOKEN` has ended once every copy that had it has stopped.
+- A request that's under way when its token is ended either counts as wholly before that, or gets 401. An overloaded server may answer it with 503 instead, with nothing done. A search that's already been accepted may finish. `ADMIN_TOKEN` has ended once every copy that had it has stopped.
 - Adding an account or ending a token, even by hand in the database, waits for the writes that are being saved, and new ones wait for it.
 - Nights are on sale for the 1,095 days that begin today, and a trip has at most 90.
 - An amenity is 1 to 40 of a-z, 0-9 and _, and is matched exactly. A listing or a search may have 100.
