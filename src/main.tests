@@ -14,41 +14,25 @@ import server/two_worlds
 import ./comparison
 import ./plain_service
 import ./rules/geo
+import ./scenes/requests {
+  WantedStay, add_attic_and_barn, add_booked_attic, add_listing, add_member, add_sam, admin,
+  admin_token, around_attic, attic_place, barn_place, book, book_attic_and_barn, book_within,
+  call_off, early_july, is_canceled_by_host, is_outside_area, issue_token, july, listing_body,
+  offered, search, search_dates, set_nights, stay, with_key, with_token,
+}
+import ./scenes/stored {
+  copy_listing, count_bookings_and_stays, count_host_cancellations, database_accepts,
+  write_directly,
+}
+import ./scenes/timing { hold, interrupt, race }
 
 with scenarios
-
-const admin_token: Str = "the admin's token for tests"
 
 // The test database accepts any client, so its password is empty.
 with Keys, KeyChecks =
   FakeKeys.with_keys([("DATABASE_URL", "".bytes), ("ADMIN_TOKEN", admin_token.bytes)])
 
 fn with_server(scene: fn()) { test_db.run(main, database.Migrations.steps, scene) }
-
-fn with_token(name: Str, token: Str) -> TestClient {
-  as_user(name).with_header("authorization", "Bearer {token}")
-}
-
-fn admin() -> TestClient { with_token("admin", admin_token) }
-
-fn add_member(name: Str) -> TestClient {
-  body = json.object().text("name", name).text("role", "member").finish()
-  id = admin().post("/accounts", body).int_at("id")
-  with_token(name, admin().post("/accounts/{id}/token", "").text_at("token"))
-}
-
-// A listing for two with wifi, at 100.00 a night plus 30.00. `more` has further JSON members.
-fn listing_body(name: Str, more: Str = "", latitude: F64 = 43.0) -> Text {
-  """
-    \{"name": "{name}", "latitude": {latitude}, "longitude": 5.0, "max_guests": 2,
-    "amenities": ["wifi"], "nightly_cents": 10000, "cleaning_fee_cents": 3000
-    {if more.is_empty() { "" } else { "," }} {more}}
-    """
-}
-
-fn add_listing(host: TestClient, name: Str, more: Str = "", latitude: F64 = 43.0) -> Int {
-  host.post("/listings", listing_body(name, more, latitude)).int_at("id")
-}
 
 // ## Accounts
 
@@ -145,22 +129,6 @@ test "an unlisted listing is seen only by its host" {
 }
 
 // ## Calendars
-// The clock starts on Monday, 2027-03-01. July 3 is a Saturday.
-
-fn july(day_of_month: Int) -> Text { "2027-07-{day_of_month.zero_pad(2)}" }
-
-fn set_nights(host: TestClient, id: Int, first: Int, last: Int, terms: Str) -> Reply {
-  host.patch(
-    "/listings/{id}/calendar",
-    "\{\"first_night\": \"{july(first)}\", \"last_night\": \"{july(last)}\", {terms}}",
-  )
-}
-
-// One field of each night from July 1 to July 5.
-fn early_july(client: TestClient, id: Int, field: Str) -> Text {
-  reply = client.get("/listings/{id}/calendar?first_night={july(1)}&last_night={july(5)}")
-  List.filled_by(reply.int_at("nights.size"), at => reply.json_at("nights.{at}.{field}")).join(" ")
-}
 
 test "a night's own terms replace the usual ones, until they're set to null" {
   with_server(() => {
@@ -209,23 +177,6 @@ test "a calendar runs from today for three years" {
 }
 
 // ## Bookings
-
-data WantedStay is json.Json { listing_id: Int, check_in: Text, check_out: Text }
-
-fn stay(listing_id: Int, check_in: Int, check_out: Int) -> WantedStay {
-  WantedStay { listing_id, check_in: july(check_in), check_out: july(check_out) }
-}
-
-fn book(
-  client: TestClient,
-  stays: [WantedStay],
-  total_cents: Int,
-  guests: Int = 2,
-  amenity: Str = "wifi",
-) -> Reply {
-  body = json.object().put("guests", guests).put("amenities", [amenity]).put("stays", stays)
-  client.post("/bookings", body.put("total_cents", total_cents).finish())
-}
 
 test "a booking takes its nights, at the total that was agreed and no other" {
   with_server(() => {
@@ -331,29 +282,7 @@ test "a booking outlasts a restart and its host's changes, and is final after it
 
 // ## The places on a booking
 
-const attic_place: Str =
-  `{"name":"Attic","latitude":43,"longitude":5,"max_guests":2,"amenities":["wifi","crib"]}`
-
-const barn_place: Str =
-  `{"name":"Barn","latitude":43.02,"longitude":5,"max_guests":4,"amenities":["wifi"]}`
-
 const shed_place: Str = `{"name":"Shed","latitude":48,"longitude":5,"max_guests":1,"amenities":[]}`
-
-// Adds Attic and Barn as listings 1 and 2, and returns their hosts.
-fn add_attic_and_barn() -> (TestClient, TestClient) {
-  (ann, bo) = (add_member("ann"), add_member("bo"))
-  attic = attic_place.replace("}", `,"nightly_cents":10000,"cleaning_fee_cents":3000}`)
-  barn = barn_place.replace("}", `,"nightly_cents":12000,"cleaning_fee_cents":4000}`)
-  expect ann.post("/listings", attic).int_at("id") == 1
-  expect bo.post("/listings", barn).int_at("id") == 2
-  (ann, bo)
-}
-
-fn book_attic_and_barn(traveler: TestClient) -> Reply {
-  attic = WantedStay { listing_id: 1, check_in: "2027-03-31", check_out: "2027-04-06" }
-  barn = WantedStay { listing_id: 2, check_in: "2027-04-06", check_out: "2027-04-10" }
-  book(traveler, [attic, barn], 115_000)
-}
 
 const attic_and_barn_booking: Text = [
   `{"id":1,"guests":2,"check_in":"2027-03-31","check_out":"2027-04-10","total_cents":115000,`,
@@ -469,20 +398,6 @@ test "a stay that an older build saves gets its place, before the upgrade or aft
 
 // ## The area of a booking
 
-fn book_within(client: TestClient, area: Str, stays: [WantedStay], total_cents: Int) -> Reply {
-  party = json.object().put("guests", 2).put("amenities", ["wifi"])
-  order = party.put("area", json.decode<json.RawJson>(area)).put("stays", stays)
-  client.post("/bookings", order.put("total_cents", total_cents).finish())
-}
-
-fn around_attic(radius_km: Int) -> Text {
-  json.object().put("latitude", 43).put("longitude", 5).put("radius_km", radius_km).finish()
-}
-
-fn is_outside_area(reply: Reply) -> Bool {
-  reply.status() == 409 and reply.text_at("code") == "outside_area"
-}
-
 test "a listing that has moved out of a booking's area isn't booked" {
   with_server(() => {
     (ann, bo) = add_attic_and_barn()
@@ -529,19 +444,6 @@ test "both halves of a split have to be in a booking's area, which has a search'
 
 // ## A host's cancellations
 
-fn call_off(host: TestClient, listing_id: Int, booking_id: Int) -> Reply {
-  host.delete("/listings/{listing_id}/stays/{booking_id}")
-}
-
-fn count_host_cancellations() -> Int { test_db.rows("select * from host_cancellation").size }
-
-// Adds Attic as listing 1, and July 1 to 5 there as booking 1. Returns the host and the traveler.
-fn add_booked_attic() -> (TestClient, TestClient) {
-  (ann, bo) = (add_member("ann"), add_member("bo"))
-  expect book(bo, [stay(add_listing(ann, "Attic"), 1, 5)], 43_000).int_at("id") == 1
-  (ann, bo)
-}
-
 test "a stay that its host cancels leaves both lists, and its nights can be booked again" {
   with_server(() => {
     (ann, bo) = add_booked_attic()
@@ -558,10 +460,6 @@ test "a stay that its host cancels leaves both lists, and its nights can be book
 
     expect call_off(ann, 1, 1).status() == 404 and cy.get("/bookings/2").body == booked.body
   })
-}
-
-fn is_canceled_by_host(reply: Reply) -> Bool {
-  reply.status() == 410 and reply.text_at("code") == "canceled_by_host"
 }
 
 test "only its traveler is told that a host canceled a booking, even after a restart" {
@@ -776,19 +674,6 @@ test "a cancellation that an older build saved has only its id" {
 }
 
 // ## Searches
-
-fn search(client: TestClient, check_in: Int, check_out: Int, more: Str = "") -> Reply {
-  search_dates(client, july(check_in), july(check_out), more)
-}
-
-fn search_dates(client: TestClient, check_in: Str, check_out: Str, more: Str = "") -> Reply {
-  client.get("/search?latitude=43&longitude=5&check_in={check_in}&check_out={check_out}{more}")
-}
-
-// One field of each offer.
-fn offered(reply: Reply, field: Str) -> Text {
-  List.filled_by(reply.int_at("offers.size"), at => reply.json_at("offers.{at}.{field}")).join(" ")
-}
 
 test "a search finds the listed places in its area that suit the party, cheapest first" {
   with_server(() => {
@@ -1147,24 +1032,6 @@ test "a long comparison meets every kind of offer, and of answer to a booking" {
 
 // ## Races and faults
 
-fn count_bookings_and_stays() -> (Int, Int) {
-  (test_db.rows("select id from booking").size, test_db.rows("select booking_id from stay").size)
-}
-
-// Sends two requests to a server whose database is slow. The test runs again for each head start,
-// so the second request begins during each of the first one's statements.
-fn race(send: concurrent fn(Int) -> Reply) -> List<Reply> {
-  head_start = 50ms * each(0..=24)
-  set_peer("sql", :slow(50ms))
-  replies = tasks.map_index(2, i => {
-    wait(head_start * i)
-    send(i)
-  })
-
-  set_peer("sql", :ok)
-  replies
-}
-
 test "when two split stays want the same half, the loser holds nothing" {
   set_time_limit(5m)
   with_server(() => {
@@ -1371,31 +1238,6 @@ test "a booking that races a change which still suits it has all of that change 
 
 // ## Tokens that end during a request
 
-// Sends the request's headers, does `meanwhile`, and then sends the rest of its body. The library
-// treats a request differently once it has waited for 3 seconds, so the test runs both ways.
-fn hold(client: TestClient, method: Str, path: Str, body: Str, meanwhile: fn()) -> Reply {
-  held_for = each(1s, 10s)
-  (_, reply) = tasks.all(
-    () => {
-      wait(100ms)
-      meanwhile()
-    },
-    () => client.with_slow_body(held_for).call(method, path, body),
-  )
-  reply
-}
-
-fn issue_token(account_id: Int) -> TestClient {
-  reply = admin().post("/accounts/{account_id}/token", "")
-  with_token("account {account_id}", reply.text_at("token"))
-}
-
-// Adds Sam, who is staff, as account 2.
-fn add_sam() -> TestClient {
-  expect admin().post("/accounts", `{"name": "sam", "role": "staff"}`).int_at("id") == 2
-  issue_token(2)
-}
-
 // This is README.md's advice for a leak.
 fn end_every_token() {
   expect write_directly(["update account set token_hash = null"]) == "saved"
@@ -1441,25 +1283,6 @@ fn add_sam_with_booking() -> TestClient {
   sam = add_sam()
   expect book(sam, [stay(add_listing(sam, "Attic"), 1, 5)], 43_000).int_at("id") == 1
   sam
-}
-
-// Sends a request to a server whose database is slow, and does `meanwhile`. The test runs again
-// for each head start, so that begins during each of the request's statements.
-fn interrupt(send: concurrent fn() -> Reply, meanwhile: fn()) -> Reply {
-  head_start = 50ms * each(0..=30)
-  set_peer("sql", :slow(50ms))
-  (_, reply) = tasks.all(
-    () => {
-      wait(head_start)
-      meanwhile()
-    },
-    () => {
-      wait(300ms)  // so that `meanwhile` can also be first
-      send()
-    },
-  )
-  set_peer("sql", :ok)
-  reply
 }
 
 // A request of Sam's to each route that writes.
@@ -1631,17 +1454,6 @@ test "once any change to a listing is answered, no stay appears there on the old
 
 // ## One member's share
 
-fn copy_listing(id: Int, copies: Int) {
-  expect write_directly([
-    """
-      insert into listing
-      select nextval('listing_id_seq'), host_id, name, latitude, longitude, x, y, z, max_guests,
-        amenities, nightly_cents, cleaning_fee_cents, min_nights, arrival_days, cleaning_days, is_listed
-      from listing, generate_series(1, {copies}::int) where id = {id}
-      """,
-  ]) == "saved"
-}
-
 // Some members each send several searches at once, which take seconds to load from a slow database.
 // Just after, another member searches an empty area. Everyone has to be answered.
 fn expect_quick_search_to_finish_first(busy_members: Int, searches_each: Int) {
@@ -1704,10 +1516,6 @@ fn with_three_keys_a_day(scene: fn()) {
   test_db.run(main, database.Migrations.steps, settings: ["KEYS_PER_DAY=3"], scene)
 }
 
-fn with_key(client: TestClient, key: Int) -> TestClient {
-  client.with_header("idempotency-key", "key {key}")
-}
-
 // The library keeps each key there, with its reply.
 fn count_kept_replies() -> Int { test_db.rows("select key from acted_once").size }
 
@@ -1764,32 +1572,6 @@ test "running out of keys stops only that member's writes that have one, and onl
 }
 
 // ## The database's own rules
-
-// Sends these in one transaction as another program would, past the server's own checks. Returns
-// "saved", or else the error.
-fn write_directly(statements: [sql.Statement]) -> Text {
-  with db.Pool = db.new_pool(), db.Db = test_db.of_scene() {
-    db.transaction(tx => for statement in statements { tx.execute(statement) }) catch e {
-      return "{e}"
-    }
-  }
-
-  "saved"
-}
-
-// Writes a booking with one stay, of one night.
-fn database_accepts(day_of_month: Int, booked_nights: Int = 1, total_cents: Int = 130) -> Bool {
-  "saved" == write_directly([
-    """
-      with added as (
-        insert into booking (traveler_id, guests, check_in, check_out, total_cents)
-        select 1, 1, day, day + {booked_nights}::int, {total_cents}
-        from (select date '2027-06-30' + {day_of_month}::int as day) first_night
-        returning id, check_in)
-      insert into stay select id, 1, check_in, check_in + 1, 100, 30 from added
-      """,
-  ])
-}
 
 test "the database itself refuses a shared night, a lost cleaning day, half a trip or a wrong total" {
   with_server(() => {

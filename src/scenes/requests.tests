@@ -1,0 +1,152 @@
+// The clients, places and requests that the scenes share.
+import json
+import server/scenarios { Reply, TestClient, as_user }
+
+// ## Accounts
+
+pub const admin_token: Str = "the admin's token for tests"
+
+pub fn with_token(name: Str, token: Str) -> TestClient {
+  as_user(name).with_header("authorization", "Bearer {token}")
+}
+
+pub fn admin() -> TestClient { with_token("admin", admin_token) }
+
+pub fn add_member(name: Str) -> TestClient {
+  body = json.object().text("name", name).text("role", "member").finish()
+  id = admin().post("/accounts", body).int_at("id")
+  with_token(name, admin().post("/accounts/{id}/token", "").text_at("token"))
+}
+
+pub fn issue_token(account_id: Int) -> TestClient {
+  reply = admin().post("/accounts/{account_id}/token", "")
+  with_token("account {account_id}", reply.text_at("token"))
+}
+
+// Adds Sam, who is staff, as account 2.
+pub fn add_sam() -> TestClient {
+  expect admin().post("/accounts", `{"name": "sam", "role": "staff"}`).int_at("id") == 2
+  issue_token(2)
+}
+
+pub fn with_key(client: TestClient, key: Int) -> TestClient {
+  client.with_header("idempotency-key", "key {key}")
+}
+
+// ## Listings
+
+// A listing for two with wifi, at 100.00 a night plus 30.00. `more` has further JSON members.
+pub fn listing_body(name: Str, more: Str = "", latitude: F64 = 43.0) -> Text {
+  """
+    \{"name": "{name}", "latitude": {latitude}, "longitude": 5.0, "max_guests": 2,
+    "amenities": ["wifi"], "nightly_cents": 10000, "cleaning_fee_cents": 3000
+    {if more.is_empty() { "" } else { "," }} {more}}
+    """
+}
+
+pub fn add_listing(host: TestClient, name: Str, more: Str = "", latitude: F64 = 43.0) -> Int {
+  host.post("/listings", listing_body(name, more, latitude)).int_at("id")
+}
+
+pub const attic_place: Str =
+  `{"name":"Attic","latitude":43,"longitude":5,"max_guests":2,"amenities":["wifi","crib"]}`
+
+pub const barn_place: Str =
+  `{"name":"Barn","latitude":43.02,"longitude":5,"max_guests":4,"amenities":["wifi"]}`
+
+// Adds Attic and Barn as listings 1 and 2, and returns their hosts.
+pub fn add_attic_and_barn() -> (TestClient, TestClient) {
+  (ann, bo) = (add_member("ann"), add_member("bo"))
+  attic = attic_place.replace("}", `,"nightly_cents":10000,"cleaning_fee_cents":3000}`)
+  barn = barn_place.replace("}", `,"nightly_cents":12000,"cleaning_fee_cents":4000}`)
+  expect ann.post("/listings", attic).int_at("id") == 1
+  expect bo.post("/listings", barn).int_at("id") == 2
+  (ann, bo)
+}
+
+// ## Calendars
+// The clock starts on Monday, 2027-03-01. July 3 is a Saturday.
+
+pub fn july(day_of_month: Int) -> Text { "2027-07-{day_of_month.zero_pad(2)}" }
+
+pub fn set_nights(host: TestClient, id: Int, first: Int, last: Int, terms: Str) -> Reply {
+  host.patch(
+    "/listings/{id}/calendar",
+    "\{\"first_night\": \"{july(first)}\", \"last_night\": \"{july(last)}\", {terms}}",
+  )
+}
+
+// One field of each night from July 1 to July 5.
+pub fn early_july(client: TestClient, id: Int, field: Str) -> Text {
+  reply = client.get("/listings/{id}/calendar?first_night={july(1)}&last_night={july(5)}")
+  List.filled_by(reply.int_at("nights.size"), at => reply.json_at("nights.{at}.{field}")).join(" ")
+}
+
+// ## Bookings
+
+pub data WantedStay is json.Json { listing_id: Int, check_in: Text, check_out: Text }
+
+pub fn stay(listing_id: Int, check_in: Int, check_out: Int) -> WantedStay {
+  WantedStay { listing_id, check_in: july(check_in), check_out: july(check_out) }
+}
+
+pub fn book(
+  client: TestClient,
+  stays: [WantedStay],
+  total_cents: Int,
+  guests: Int = 2,
+  amenity: Str = "wifi",
+) -> Reply {
+  body = json.object().put("guests", guests).put("amenities", [amenity]).put("stays", stays)
+  client.post("/bookings", body.put("total_cents", total_cents).finish())
+}
+
+pub fn book_within(client: TestClient, area: Str, stays: [WantedStay], total_cents: Int) -> Reply {
+  party = json.object().put("guests", 2).put("amenities", ["wifi"])
+  order = party.put("area", json.decode<json.RawJson>(area)).put("stays", stays)
+  client.post("/bookings", order.put("total_cents", total_cents).finish())
+}
+
+pub fn around_attic(radius_km: Int) -> Text {
+  json.object().put("latitude", 43).put("longitude", 5).put("radius_km", radius_km).finish()
+}
+
+pub fn is_outside_area(reply: Reply) -> Bool {
+  reply.status() == 409 and reply.text_at("code") == "outside_area"
+}
+
+pub fn book_attic_and_barn(traveler: TestClient) -> Reply {
+  attic = WantedStay { listing_id: 1, check_in: "2027-03-31", check_out: "2027-04-06" }
+  barn = WantedStay { listing_id: 2, check_in: "2027-04-06", check_out: "2027-04-10" }
+  book(traveler, [attic, barn], 115_000)
+}
+
+// Adds Attic as listing 1, and July 1 to 5 there as booking 1. Returns the host and the traveler.
+pub fn add_booked_attic() -> (TestClient, TestClient) {
+  (ann, bo) = (add_member("ann"), add_member("bo"))
+  expect book(bo, [stay(add_listing(ann, "Attic"), 1, 5)], 43_000).int_at("id") == 1
+  (ann, bo)
+}
+
+pub fn call_off(host: TestClient, listing_id: Int, booking_id: Int) -> Reply {
+  host.delete("/listings/{listing_id}/stays/{booking_id}")
+}
+
+pub fn is_canceled_by_host(reply: Reply) -> Bool {
+  reply.status() == 410 and reply.text_at("code") == "canceled_by_host"
+}
+
+// ## Searches
+
+pub fn search(client: TestClient, check_in: Int, check_out: Int, more: Str = "") -> Reply {
+  search_dates(client, july(check_in), july(check_out), more)
+}
+
+pub fn search_dates(client: TestClient, check_in: Str, check_out: Str, more: Str = "") -> Reply {
+  client.get("/search?latitude=43&longitude=5&check_in={check_in}&check_out={check_out}{more}")
+}
+
+// One field of each offer.
+pub fn offered(reply: Reply, field: Str) -> Text {
+  List.filled_by(reply.int_at("offers.size"), at => reply.json_at("offers.{at}.{field}")).join(" ")
+}
