@@ -15,10 +15,10 @@ import ./comparison
 import ./plain_service
 import ./rules/geo
 import ./scenes/requests {
-  WantedStay, add_attic_and_barn, add_booked_attic, add_listing, add_member, add_sam, admin,
-  admin_token, around_attic, attic_place, barn_place, book, book_attic_and_barn, book_within,
-  call_off, early_july, is_canceled_by_host, is_outside_area, issue_token, july, listing_body,
-  offered, search, search_dates, set_nights, stay, with_key, with_token,
+  WantedStay, add_attic_and_barn, add_booked_attic, add_listing, add_member, admin, admin_token,
+  around_attic, attic_place, barn_place, book, book_attic_and_barn, call_off, early_july,
+  is_canceled_by_host, is_outside_area, issue_token, july, listing_body, offered, search,
+  search_dates, set_nights, stay, with_key, with_token,
 }
 import ./scenes/stored {
   copy_listing, count_bookings_and_stays, count_host_cancellations, database_accepts,
@@ -50,14 +50,13 @@ test "only staff hand out tokens, and a new token ends the last one" {
 // Another would go on working after ADMIN_TOKEN was changed.
 test "nobody can issue the admin a token beside ADMIN_TOKEN" {
   with_server(() => {
-    id = admin().post("/accounts", `{"name": "sam", "role": "staff"}`).int_at("id")
-    sam = with_token("sam", admin().post("/accounts/{id}/token", "").text_at("token"))
+    sam = add_member("sam", role: "staff")
     for staff in [admin(), sam] {
       reply = staff.post("/accounts/1/token", "")
       expect reply.status() == 409 and reply.text_at("code") == "is_admin"
     }
 
-    expect sam.post("/accounts/{id}/token", "").status() == 201
+    expect sam.post("/accounts/2/token", "").status() == 201
     expect sam.get("/listings").status() == 401 and admin().get("/listings").status() == 200
   })
 }
@@ -403,18 +402,18 @@ test "a listing that has moved out of a booking's area isn't booked" {
     (ann, bo) = add_attic_and_barn()
     for moved in [`{"latitude": 53}`, `{"latitude": 43.10}`] {
       expect ann.patch("/listings/1", moved).status() == 200
-      expect is_outside_area(book_within(bo, around_attic(10), [stay(1, 1, 5)], 43_000))
+      expect is_outside_area(book(bo, [stay(1, 1, 5)], 43_000, area: around_attic(10)))
     }
 
     expect ann.patch("/listings/1", `{"latitude": 43.08}`).status() == 200
-    expect book_within(bo, around_attic(10), [stay(1, 1, 5)], 43_000).status() == 201
+    expect book(bo, [stay(1, 1, 5)], 43_000, area: around_attic(10)).status() == 201
     expect ann.patch("/listings/1", `{"latitude": 53}`).status() == 200
     expect book(bo, [stay(1, 5, 9)], 43_000).status() == 201
-    expect book_within(bo, "null", [stay(1, 9, 13)], 43_000).status() == 201
+    expect book(bo, [stay(1, 9, 13)], 43_000, area: "null").status() == 201
 
     // An area can't be used to find an unlisted place.
     expect ann.patch("/listings/1", `{"is_listed": false}`).status() == 200
-    expect book_within(bo, around_attic(10), [stay(1, 13, 17)], 43_000).status() == 404
+    expect book(bo, [stay(1, 13, 17)], 43_000, area: around_attic(10)).status() == 404
   })
 }
 
@@ -422,7 +421,7 @@ test "both halves of a split have to be in a booking's area, which has a search'
   with_server(() => {
     (ann, _) = add_attic_and_barn()
     stays = each([stay(1, 1, 7), stay(2, 7, 11)], [stay(2, 1, 5), stay(1, 5, 11)])
-    expect is_outside_area(book_within(ann, around_attic(2), stays, 115_000))
+    expect is_outside_area(book(ann, stays, 115_000, area: around_attic(2)))
     for area in [
       around_attic(0),
       around_attic(101),
@@ -434,11 +433,11 @@ test "both halves of a split have to be in a booking's area, which has a search'
       `{"latitude": 43, "longitude": 5, "radius_km": 2.5}`,
       `{"latitude": 43, "longitude": 5, "radius_km": 3, "radius_miles": 1}`,
     ] {
-      expect book_within(ann, area, stays, 115_000).status() == 400
+      expect book(ann, stays, 115_000, area: area).status() == 400
     }
 
     expect count_bookings_and_stays() == (0, 0)
-    expect book_within(ann, around_attic(3), stays, 115_000).status() == 201
+    expect book(ann, stays, 115_000, area: around_attic(3)).status() == 201
   })
 }
 
@@ -935,7 +934,7 @@ test "the area of a search or a booking reaches exactly its radius, in every dir
 
     expect offered(search(ann, 1, 3, "&radius_km=3"), "stays.0.listing_id") == "1 2 3 4 5 6 7 8"
     for id in 1..=16 {
-      reply = book_within(ann, around_attic(3), [stay(id, 1, 3)], 23_000)
+      reply = book(ann, [stay(id, 1, 3)], 23_000, area: around_attic(3))
       expect if id <= 8 { reply.status() == 201 } else { is_outside_area(reply) }
     }
   })
@@ -1247,7 +1246,7 @@ const new_staff: Str = `{"name": "eve", "role": "staff"}`
 
 test "a staff token that's ended while its request is held issues no token and adds no account" {
   with_server(() => {
-    sam = add_sam()
+    sam = add_member("sam", role: "staff")
     (path, body) = each(("/accounts/2/token", `{}`), ("/accounts", new_staff))
     if each(true, false) {
       var renewed = anonymous()
@@ -1278,9 +1277,9 @@ test "a member's token that's replaced while its request is held changes nothing
   })
 }
 
-// Sam hosts Attic, as listing 1, and has booking 1 there.
+// Sam is staff, as account 2, hosts Attic, as listing 1, and has booking 1 there.
 fn add_sam_with_booking() -> TestClient {
-  sam = add_sam()
+  sam = add_member("sam", role: "staff")
   expect book(sam, [stay(add_listing(sam, "Attic"), 1, 5)], 43_000).int_at("id") == 1
   sam
 }
@@ -1367,7 +1366,8 @@ test "once a token has been ended, no read that was under way with it shows anyt
 // The library admits its caller first, in a transaction that can't take a lock.
 test "a body that's too large gets 413" {
   with_server(() => {
-    expect add_sam().post(each("/listings", "/accounts"), " ".repeat(65_537)).status() == 413
+    sam = add_member("sam", role: "staff")
+    expect sam.post(each("/listings", "/accounts"), " ".repeat(65_537)).status() == 413
   })
 }
 
@@ -1438,10 +1438,10 @@ test "once any change to a listing is answered, no stay appears there on the old
       () => {
         area = around_attic(10)
         if is_split {
-          return book_within(ann, area, [stay(1, 1, 7), stay(2, 7, 11)], 115_000)
+          return book(ann, [stay(1, 1, 7), stay(2, 7, 11)], 115_000, area: area)
         }
 
-        book_within(ann, area, [stay(2, 7, 11)], 52_000)
+        book(ann, [stay(2, 7, 11)], 52_000, area: area)
       },
     )
 

@@ -12,21 +12,15 @@ pub fn with_token(name: Str, token: Str) -> TestClient {
 
 pub fn admin() -> TestClient { with_token("admin", admin_token) }
 
-pub fn add_member(name: Str) -> TestClient {
-  body = json.object().text("name", name).text("role", "member").finish()
-  id = admin().post("/accounts", body).int_at("id")
-  with_token(name, admin().post("/accounts/{id}/token", "").text_at("token"))
-}
-
 pub fn issue_token(account_id: Int) -> TestClient {
   reply = admin().post("/accounts/{account_id}/token", "")
   with_token("account {account_id}", reply.text_at("token"))
 }
 
-// Adds Sam, who is staff, as account 2.
-pub fn add_sam() -> TestClient {
-  expect admin().post("/accounts", `{"name": "sam", "role": "staff"}`).int_at("id") == 2
-  issue_token(2)
+// The admin is account 1, so the first that a scene adds is account 2.
+pub fn add_member(name: Str, role: Str = "member") -> TestClient {
+  body = json.object().put("name", name).put("role", role).finish()
+  TestClient { ..issue_token(admin().post("/accounts", body).int_at("id")), name }
 }
 
 pub fn with_key(client: TestClient, key: Int) -> TestClient {
@@ -90,21 +84,18 @@ pub fn stay(listing_id: Int, check_in: Int, check_out: Int) -> WantedStay {
   WantedStay { listing_id, check_in: july(check_in), check_out: july(check_out) }
 }
 
+// `area` is JSON, so that a scene can send one that's malformed.
 pub fn book(
   client: TestClient,
   stays: [WantedStay],
   total_cents: Int,
   guests: Int = 2,
   amenity: Str = "wifi",
+  area: Str? = none,
 ) -> Reply {
-  body = json.object().put("guests", guests).put("amenities", [amenity]).put("stays", stays)
+  var body = json.object().put("guests", guests).put("amenities", [amenity]).put("stays", stays)
+  if area is some(given) { body = body.raw("area", given) }
   client.post("/bookings", body.put("total_cents", total_cents).finish())
-}
-
-pub fn book_within(client: TestClient, area: Str, stays: [WantedStay], total_cents: Int) -> Reply {
-  party = json.object().put("guests", 2).put("amenities", ["wifi"])
-  order = party.put("area", json.decode<json.RawJson>(area)).put("stays", stays)
-  client.post("/bookings", order.put("total_cents", total_cents).finish())
 }
 
 pub fn around_attic(radius_km: Int) -> Text {
