@@ -24,7 +24,7 @@ import ./scenes/stored {
   copy_listing, count_bookings_and_stays, count_host_cancellations, database_accepts,
   write_directly,
 }
-import ./scenes/timing { hold, interrupt, race }
+import ./scenes/timing { hold, race, race_both_ways }
 
 with scenarios
 
@@ -1034,12 +1034,15 @@ test "a long comparison meets every kind of offer, and of answer to a booking" {
 test "when two split stays want the same half, the loser holds nothing" {
   set_time_limit(5m)
   with_server(() => {
-    members = [add_member("ann"), add_member("bo")]
-    ids = ["Attic", "Barn", "Cabin"].map(name => add_listing(members[0], name))
-    replies = race(i => book(members[i], [stay(ids[i], 1, 3), stay(ids[2], 3, 5)], 46_000))
-    expect replies.map(reply => reply.status()).sorted() == [201, 409]
-    for i, reply in replies {
-      expect early_july(members[0], ids[i], "is_booked").contains("true") == (reply.status() == 201)
+    (ann, bo) = (add_member("ann"), add_member("bo"))
+    for name in ["Attic", "Barn", "Cabin"] { _ = add_listing(ann, name) }
+    (first, second) = race(
+      () => book(ann, [stay(1, 1, 3), stay(3, 3, 5)], 46_000).status(),
+      () => book(bo, [stay(2, 1, 3), stay(3, 3, 5)], 46_000).status(),
+    )
+    expect [first, second].sorted() == [201, 409]
+    for (id, status) in [(1, first), (2, second)] {
+      expect early_july(ann, id, "is_booked").contains("true") == (status == 201)
     }
   })
 }
@@ -1047,10 +1050,13 @@ test "when two split stays want the same half, the loser holds nothing" {
 test "two bookings at once can't squeeze out a cleaning day" {
   set_time_limit(5m)
   with_server(() => {
-    members = [add_member("ann"), add_member("bo")]
-    id = add_listing(members[0], "Attic", `"cleaning_days": 1`)
-    replies = race(i => book(members[i], [stay(id, 1 + 2 * i, 3 + 2 * i)], 23_000))
-    expect replies.map(reply => reply.status()).sorted() == [201, 409]
+    (ann, bo) = (add_member("ann"), add_member("bo"))
+    id = add_listing(ann, "Attic", `"cleaning_days": 1`)
+    (first, second) = race(
+      () => book(ann, [stay(id, 1, 3)], 23_000).status(),
+      () => book(bo, [stay(id, 3, 5)], 23_000).status(),
+    )
+    expect [first, second].sorted() == [201, 409]
   })
 }
 
@@ -1070,12 +1076,18 @@ test "two requests at once can't both take the last place in a quota" {
       "insert into stay select id, {id}, check_in, check_out, 100, 30 from booking",
     ]) == "saved"
 
-    (replies, code) = if each(true, false) {
-      (race(_ => ann.post("/listings", listing_body("Barn"))), "too_many_listings")
+    code = each("too_many_listings", "too_many_bookings")
+    (first, second) = if code == "too_many_listings" {
+      body = listing_body("Barn")
+      race(() => ann.post("/listings", body), () => ann.post("/listings", body))
     } else {
-      (race(i => book(ann, [stay(2 + i, 1, 3), stay(4 + i, 3, 5)], 46_000)), "too_many_bookings")
+      race(
+        () => book(ann, [stay(2, 1, 3), stay(4, 3, 5)], 46_000),
+        () => book(ann, [stay(3, 1, 3), stay(5, 3, 5)], 46_000),
+      )
     }
 
+    replies = [first, second]
     expect replies.count(reply => reply.status() == 201) == 1
     expect replies.all(reply => reply.status() == 201 or reply.text_at("code") == code)
   })
@@ -1086,8 +1098,9 @@ test "a retry that overlaps its first try books once, and gets the same reply" {
   with_server(() => {
     ann = add_member("ann")
     stays = [stay(add_listing(ann, "Attic"), 1, 3), stay(add_listing(ann, "Barn"), 3, 5)]
-    replies = race(_ => book(with_key(ann, 1), stays, 46_000))
-    expect replies[0].status() == 201 and replies[1].body == replies[0].body
+    retrying = with_key(ann, 1)
+    (first, retry) = race(() => book(retrying, stays, 46_000), () => book(retrying, stays, 46_000))
+    expect first.status() == 201 and retry.body == first.body
     expect count_bookings_and_stays() == (1, 2)
   })
 }
@@ -1143,13 +1156,15 @@ test "of two who cancel a split stay at once, one succeeds, and the traveler is 
   set_time_limit(5m)
   with_server(() => {
     (ann, bo) = add_attic_and_barn()
-    (hosts, cy) = ([ann, bo], add_member("cy"))
+    cy = add_member("cy")
     expect book_attic_and_barn(cy).status() == 201
     traveler_at: Int? = each(none, some(0), some(1))
-    statuses = race(i => {
-      if traveler_at == i { cy.delete("/bookings/1") } else { call_off(hosts[i], i + 1, 1) }
-    }).map(reply => reply.status())
+    (first, second) = race(
+      () => if traveler_at == 0 { cy.delete("/bookings/1") } else { call_off(ann, 1, 1) },
+      () => if traveler_at == 1 { cy.delete("/bookings/1") } else { call_off(bo, 2, 1) },
+    )
 
+    statuses = [first.status(), second.status()]
     if statuses.find(204) == traveler_at {
       expect statuses.sorted() == [204, 404] and cy.get("/bookings/1").status() == 404
     } else {
@@ -1165,11 +1180,11 @@ test "a traveler who looks while a host cancels sees the whole booking, or why i
   set_time_limit(5m)
   with_server(() => {
     (ann, _) = add_attic_and_barn()
-    (cy, look_at) = (add_member("cy"), each(0, 1))
+    cy = add_member("cy")
     booked = book_attic_and_barn(cy)
-    replies = race(i => if i == look_at { cy.get("/bookings/1") } else { call_off(ann, 1, 1) })
-    expect replies[1 - look_at].status() == 204
-    expect replies[look_at].body == booked.body or is_canceled_by_host(replies[look_at])
+    (seen, canceled) = race_both_ways(() => cy.get("/bookings/1"), () => call_off(ann, 1, 1))
+    expect canceled.status() == 204
+    expect seen.body == booked.body or is_canceled_by_host(seen)
   })
 }
 
@@ -1199,13 +1214,10 @@ test "a booking that races its host's changes has the agreed total, and no chang
 // Returns the booking's reply.
 fn book_while_barn_changes(change: Str) -> Reply {
   (_, bo) = add_attic_and_barn()
-  (cy, booking_at) = (add_member("cy"), each(0, 1))
-  replies = race(i => {
-    if i == booking_at { book_attic_and_barn(cy) } else { bo.patch("/listings/2", change) }
-  })
-
-  expect replies[1 - booking_at].status() == 200
-  booked = replies[booking_at]
+  cy = add_member("cy")
+  (booked, changed) =
+    race_both_ways(() => book_attic_and_barn(cy), () => bo.patch("/listings/2", change))
+  expect changed.status() == 200
   if booked.status() == 201 {
     expect cy.get("/bookings").json_at("items") == "[{booked.body}]"
   }
@@ -1314,12 +1326,11 @@ test "once a token has been ended, no write that was under way with it changes a
   with_server(() => {
     (sam, is_by_hand) = (add_sam_with_booking(), each(false, true))
     before = test_db.read_rows()
-    var when_ended = List<scenarios.StoredRow>()
-    reply = interrupt(
+    (reply, when_ended) = race(
       () => sam.call(method, path, body),
       () => {
         if is_by_hand { end_every_token() } else { _ = issue_token(2) }
-        when_ended = test_db.read_rows()
+        test_db.read_rows()
       },
     )
 
@@ -1347,7 +1358,7 @@ test "once a token has been ended, no read that was under way with it shows anyt
   with_server(() => {
     sam = add_sam_with_booking()
     before = sam.get(path)
-    reply = interrupt(
+    (reply, _) = race(
       () => sam.get(path),
       () => {
         expect write_directly([
@@ -1378,16 +1389,13 @@ test "a body that's too large gets 413" {
 fn race_host(
   host: TestClient,
   listing_id: Int,
-  change: fn() -> Reply,
+  change: concurrent fn() -> Reply,
   order: concurrent fn() -> Reply,
 ) -> (Reply, Bool) {
-  var was_seen = false
-  booked = interrupt(order, () => {
+  race(order, () => {
     expect change().status() is 200 | 204
-    was_seen = host.get("/listings/{listing_id}/stays").int_at("items.size") == 1
+    host.get("/listings/{listing_id}/stays").int_at("items.size") == 1
   })
-
-  (booked, was_seen)
 }
 
 test "a booking that races the closing of a night is on its host's list by then, or is refused" {

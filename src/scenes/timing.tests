@@ -2,37 +2,37 @@
 import tasks
 import server/scenarios { Reply, TestClient, set_peer, wait }
 
-// Sends two requests to a server whose database is slow. The test runs again for each head start,
-// so the second request begins during each of the first one's statements.
-pub fn race(send: concurrent fn(Int) -> Reply) -> List<Reply> {
-  head_start = 50ms * each(0..=24)
+// Runs both against a server whose database is slow, and returns their results. The test runs
+// again for each delay, so `second` begins during each of `first`'s statements, and just before
+// them.
+pub fn race<A: Owned, B: Owned>(
+  first: concurrent fn() -> A,
+  second: concurrent fn() -> B,
+) -> (A, B) {
+  delay = 50ms * each(0..=30)
   set_peer("sql", :slow(50ms))
-  replies = tasks.map_index(2, i => {
-    wait(head_start * i)
-    send(i)
-  })
-
-  set_peer("sql", :ok)
-  replies
-}
-
-// Sends a request to a server whose database is slow, and does `meanwhile`. The test runs again
-// for each head start, so that begins during each of the request's statements.
-pub fn interrupt(send: concurrent fn() -> Reply, meanwhile: fn()) -> Reply {
-  head_start = 50ms * each(0..=30)
-  set_peer("sql", :slow(50ms))
-  (_, reply) = tasks.all(
+  results = tasks.all(
     () => {
-      wait(head_start)
-      meanwhile()
+      wait(300ms)
+      first()
     },
     () => {
-      wait(300ms)  // so that `meanwhile` can also be first
-      send()
+      wait(delay)
+      second()
     },
   )
   set_peer("sql", :ok)
-  reply
+  results
+}
+
+// This also has `first` begin during each of `second`'s statements.
+pub fn race_both_ways(
+  first: concurrent fn() -> Reply,
+  second: concurrent fn() -> Reply,
+) -> (Reply, Reply) {
+  if each(true, false) { return race(first, second) }
+  (second_reply, first_reply) = race(second, first)
+  (first_reply, second_reply)
 }
 
 // Sends the request's headers, does `meanwhile`, and then sends the rest of its body. The library
