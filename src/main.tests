@@ -1,4 +1,5 @@
 // These tests run the real server beside an empty database, on a simulated network and clock.
+import format
 import json
 import keys { FakeKeys }
 import sql
@@ -14,11 +15,12 @@ import server/two_worlds
 import ./comparison
 import ./plain_service
 import ./rules/geo
+import ./scenes/places { Listing, attic, attic_place, barn, barn_place, cabin, lodge }
 import ./scenes/requests {
   WantedStay, add_attic_and_barn, add_booked_attic, add_listing, add_member, admin, admin_token,
-  around_attic, attic_place, barn_place, book, book_attic_and_barn, call_off, early_july,
-  is_canceled_by_host, is_outside_area, issue_token, july, listing_body, offered, search,
-  search_dates, set_nights, stay, with_key, with_token,
+  around_attic, book, book_attic_and_barn, call_off, early_july, is_canceled_by_host,
+  is_outside_area, issue_token, july, post_listing, offered, search, search_dates, set_nights, stay,
+  with_key, with_token,
 }
 import ./scenes/stored {
   copy_listing, count_bookings_and_stays, count_host_cancellations, database_accepts,
@@ -38,12 +40,12 @@ fn with_server(scene: fn()) { test_db.run(main, database.Migrations.steps, scene
 
 test "only staff hand out tokens, and a new token ends the last one" {
   with_server(() => {
-    (ann, body) = (add_member("ann"), listing_body("Attic"))
-    expect ann.post("/listings", body).status() == 201
-    expect anonymous().post("/listings", body).status() == 401
+    ann = add_member("ann")
+    expect post_listing(ann, attic).status() == 201
+    expect post_listing(anonymous(), attic).status() == 401
     expect ann.post("/accounts/2/token", "").status() == 403
     expect admin().post("/accounts/2/token", "").status() == 201
-    expect ann.post("/listings", body).status() == 401
+    expect post_listing(ann, attic).status() == 401
   })
 }
 
@@ -79,9 +81,9 @@ test "a token that an older build stored for the admin stops working, and a memb
 test "a new listing takes arrivals on any day, unless its host says otherwise" {
   with_server(() => {
     ann = add_member("ann")
-    plain = ann.post("/listings", listing_body("Attic"))
+    plain = post_listing(ann, attic)
     expect plain.int_at("arrival_days.size") == 7 and plain.int_at("min_nights") == 1
-    weekly = ann.post("/listings", listing_body("Barn", `"arrival_days": ["saturday"]`))
+    weekly = post_listing(ann, Listing { ..barn, arrival_days: ["saturday"] })
     expect weekly.json_at("arrival_days") == `["saturday"]`
   })
 }
@@ -89,16 +91,16 @@ test "a new listing takes arrivals on any day, unless its host says otherwise" {
 test "a listing with a value out of range is refused" {
   with_server(() => {
     ann = add_member("ann")
-    for body in [
-      listing_body(""),
-      listing_body("Attic", latitude: 90.5),
-      listing_body("Attic", `"min_nights": 0`),
-      listing_body("Attic", `"cleaning_days": -1`),
-      listing_body("Attic", `"arrival_days": ["someday"]`),
-      listing_body("Attic").replace("wifi", "WiFi"),
-      listing_body("Attic").replace("10000", "0"),
+    for listing in [
+      Listing { ..attic, name: "" },
+      Listing { ..attic, latitude: 90.5 },
+      Listing { ..attic, min_nights: 0 },
+      Listing { ..attic, cleaning_days: -1 },
+      Listing { ..attic, arrival_days: ["someday"] },
+      Listing { ..attic, amenities: ["WiFi"] },
+      Listing { ..attic, nightly_cents: 0 },
     ] {
-      expect ann.post("/listings", body).status() == 400
+      expect post_listing(ann, listing).status() == 400
     }
   })
 }
@@ -106,7 +108,7 @@ test "a listing with a value out of range is refused" {
 test "only its host changes a listing, and what a change leaves out is kept" {
   with_server(() => {
     (ann, bo) = (add_member("ann"), add_member("bo"))
-    id = add_listing(ann, "Attic", `"min_nights": 3`)
+    id = add_listing(ann, Listing { ..attic, min_nights: 3 })
     expect bo.patch("/listings/{id}", `{"nightly_cents": 1}`).status() == 404
     expect ann.patch("/listings/{id}", `{"min_nights": 0}`).status() == 400
     expect ann.patch("/listings/{id}", `{"arrival_days": ["friday"]}`).status() == 200
@@ -122,7 +124,7 @@ test "only its host changes a listing, and what a change leaves out is kept" {
 test "an unlisted listing is seen only by its host" {
   with_server(() => {
     (ann, bo) = (add_member("ann"), add_member("bo"))
-    id = add_listing(ann, "Attic", `"is_listed": false`)
+    id = add_listing(ann, Listing { ..attic, is_listed: false })
     expect ann.get("/listings/{id}").status() == 200 and bo.get("/listings/{id}").status() == 404
   })
 }
@@ -132,7 +134,7 @@ test "an unlisted listing is seen only by its host" {
 test "a night's own terms replace the usual ones, until they're set to null" {
   with_server(() => {
     (ann, bo) = (add_member("ann"), add_member("bo"))
-    id = add_listing(ann, "Attic", `"arrival_days": ["thursday"]`)
+    id = add_listing(ann, Listing { ..attic, arrival_days: ["thursday"] })
     high_season = `"nightly_cents": 15000, "min_nights": 7, "arrival_days": ["saturday"]`
     expect set_nights(ann, id, 2, 4, high_season).status() == 204
     expect early_july(bo, id, "nightly_cents") == "10000 15000 15000 15000 10000"
@@ -148,7 +150,7 @@ test "a night's own terms replace the usual ones, until they're set to null" {
 test "a new price doesn't reopen a closed night, and nor can another member" {
   with_server(() => {
     (ann, bo) = (add_member("ann"), add_member("bo"))
-    id = add_listing(ann, "Attic")
+    id = add_listing(ann, attic)
     expect set_nights(ann, id, 2, 3, `"is_closed": true`).status() == 204
     expect set_nights(ann, id, 1, 5, `"nightly_cents": 500`).status() == 204
     expect set_nights(bo, id, 1, 5, `"is_closed": false`).status() == 404
@@ -161,7 +163,7 @@ test "a new price doesn't reopen a closed night, and nor can another member" {
 test "a calendar runs from today for three years" {
   with_server(() => {
     ann = add_member("ann")
-    path = "/listings/{add_listing(ann, "Attic")}/calendar"
+    path = "/listings/{add_listing(ann, attic)}/calendar"
     expect ann.get("{path}?first_night=2027-03-01&last_night=2030-02-27").int_at("nights.size")
       == 1095
     for (first, last, code) in [
@@ -180,7 +182,7 @@ test "a calendar runs from today for three years" {
 test "a booking takes its nights, at the total that was agreed and no other" {
   with_server(() => {
     (ann, bo) = (add_member("ann"), add_member("bo"))
-    id = add_listing(ann, "Attic")
+    id = add_listing(ann, attic)
     _ = set_nights(ann, id, 3, 4, `"nightly_cents": 15000`)
     for total in [23_000, 99_000] {
       expect book(bo, [stay(id, 2, 4)], total).text_at("code") == "price_changed"
@@ -195,7 +197,7 @@ test "a booking takes its nights, at the total that was agreed and no other" {
 test "a booking that breaks a rule is told which" {
   with_server(() => {
     (ann, bo) = (add_member("ann"), add_member("bo"))
-    id = add_listing(ann, "Attic", `"min_nights": 2, "cleaning_days": 2`)
+    id = add_listing(ann, Listing { ..attic, min_nights: 2, cleaning_days: 2 })
     _ = set_nights(ann, id, 20, 20, `"is_closed": true`)
     _ = set_nights(ann, id, 25, 25, `"arrival_days": []`)
     expect book(bo, [stay(id, 10, 12)], 23_000).status() == 201
@@ -222,40 +224,42 @@ test "a booking that breaks a rule is told which" {
 test "a split stay is booked whole, or not at all" {
   with_server(() => {
     (ann, bo) = (add_member("ann"), add_member("bo"))
-    (attic, barn) = (add_listing(ann, "Attic"), add_listing(ann, "Barn", `"min_nights": 2`))
-    far = add_listing(ann, "Far", latitude: 43.3)
+    (attic_id, cabin_id) =
+      (add_listing(ann, attic), add_listing(ann, Listing { ..cabin, min_nights: 2 }))
+    far_id = add_listing(ann, Listing { ..attic, name: "Far", latitude: 43.3 })
     for (second, code) in [
-      (stay(barn, 3, 4), "too_short"),
-      (stay(barn, 4, 6), "not_consecutive"),
-      (stay(attic, 3, 5), "same_listing"),
-      (stay(far, 3, 5), "too_far"),
-      (WantedStay { ..stay(barn, 3, 5), check_out: "2027-09-30" }, "too_long"),
+      (stay(cabin_id, 3, 4), "too_short"),
+      (stay(cabin_id, 4, 6), "not_consecutive"),
+      (stay(attic_id, 3, 5), "same_listing"),
+      (stay(far_id, 3, 5), "too_far"),
+      (WantedStay { ..stay(cabin_id, 3, 5), check_out: "2027-09-30" }, "too_long"),
     ] {
-      expect book(bo, [stay(attic, 1, 3), second], 46_000).text_at("code") == code
+      expect book(bo, [stay(attic_id, 1, 3), second], 46_000).text_at("code") == code
     }
 
-    expect early_july(bo, attic, "is_booked") == "false false false false false"
-    booked = book(bo, [stay(barn, 1, 3), stay(attic, 3, 5)], 46_000)
-    expect booked.int_at("stays.0.listing_id") == barn and booked.text_at("check_out") == july(5)
-    expect early_july(bo, barn, "is_booked") == "true true false false false"
-    expect early_july(bo, attic, "is_booked") == "false false true true false"
+    expect early_july(bo, attic_id, "is_booked") == "false false false false false"
+    booked = book(bo, [stay(cabin_id, 1, 3), stay(attic_id, 3, 5)], 46_000)
+    expect booked.int_at("stays.0.listing_id") == cabin_id
+      and booked.text_at("check_out") == july(5)
+    expect early_july(bo, cabin_id, "is_booked") == "true true false false false"
+    expect early_july(bo, attic_id, "is_booked") == "false false true true false"
   })
 }
 
 test "only its traveler reaches a booking by its own path, and canceling frees both halves" {
   with_server(() => {
     (ann, bo, cy) = (add_member("ann"), add_member("bo"), add_member("cy"))
-    (attic, barn) = (add_listing(ann, "Attic"), add_listing(cy, "Barn"))
-    stays = [stay(barn, 1, 3), stay(attic, 3, 5)]
+    (attic_id, cabin_id) = (add_listing(ann, attic), add_listing(cy, cabin))
+    stays = [stay(cabin_id, 1, 3), stay(attic_id, 3, 5)]
     booked = book(bo, stays, 46_000)
     path = "/bookings/{booked.int_at("id")}"
     expect bo.get(path).body == booked.body
       and bo.get("/bookings").json_at("items.0") == booked.body
     expect ann.get(path).status() == 404 and ann.delete(path).status() == 404
 
-    hosted = ann.get("/listings/{attic}/stays")
+    hosted = ann.get("/listings/{attic_id}/stays")
     expect hosted.int_at("items.size") == 1 and hosted.text_at("items.0.check_in") == july(3)
-    expect bo.get("/listings/{attic}/stays").status() == 404
+    expect bo.get("/listings/{attic_id}/stays").status() == 404
 
     expect bo.delete(path).status() == 204
     expect book(cy, stays, 46_000).status() == 201
@@ -265,7 +269,7 @@ test "only its traveler reaches a booking by its own path, and canceling frees b
 test "a booking outlasts a restart and its host's changes, and is final after its check-in day" {
   with_server(() => {
     (ann, bo) = (add_member("ann"), add_member("bo"))
-    id = add_listing(ann, "Attic")
+    id = add_listing(ann, attic)
     (begun, today) = (book(bo, [stay(id, 1, 2)], 13_000), book(bo, [stay(id, 2, 3)], 13_000))
     expect set_nights(ann, id, 1, 5, `"is_closed": true, "nightly_cents": 1`).status() == 204
     expect ann.patch("/listings/{id}", `{"cleaning_days": 3}`).status() == 200
@@ -281,24 +285,30 @@ test "a booking outlasts a restart and its host's changes, and is final after it
 
 // ## The places on a booking
 
+const loft_place: Str =
+  `{"name":"Loft","latitude":43,"longitude":5,"max_guests":2,"amenities":["wifi","crib"]}`
+
 const shed_place: Str = `{"name":"Shed","latitude":48,"longitude":5,"max_guests":1,"amenities":[]}`
 
-const attic_and_barn_booking: Text = [
-  `{"id":1,"guests":2,"check_in":"2027-03-31","check_out":"2027-04-10","total_cents":115000,`,
-  `"stays":[{"listing_id":1,"place":`,
-  attic_place,
-  `,"check_in":"2027-03-31","check_out":"2027-04-06","nights_cents":60000,"cleaning_fee_cents":3000}`,
-  `,{"listing_id":2,"place":`,
-  barn_place,
-  `,"check_in":"2027-04-06","check_out":"2027-04-10","nights_cents":48000,"cleaning_fee_cents":4000}]}`,
-].join("")
+// The reply to `book_attic_and_barn`, if listing 1 is this place.
+fn expected_booking(first_place: Str) -> Text {
+  [
+    `{"id":1,"guests":2,"check_in":"2027-03-31","check_out":"2027-04-10","total_cents":115000,`,
+    `"stays":[{"listing_id":1,"place":`,
+    first_place,
+    `,"check_in":"2027-03-31","check_out":"2027-04-06","nights_cents":60000,"cleaning_fee_cents":3000}`,
+    `,{"listing_id":2,"place":`,
+    barn_place,
+    `,"check_in":"2027-04-06","check_out":"2027-04-10","nights_cents":48000,"cleaning_fee_cents":4000}]}`,
+  ].join("")
+}
 
 test "a booking keeps the places that were booked, whatever their hosts do" {
   with_server(() => {
     (ann, bo) = add_attic_and_barn()
     cy = add_member("cy")
     booked = book_attic_and_barn(with_key(cy, 1))
-    expect booked.status() == 201 and booked.body == attic_and_barn_booking
+    expect booked.status() == 201 and booked.body == expected_booking(attic_place)
 
     expect ann.patch("/listings/1", `{"is_listed": false, "name": "Loft"}`).status() == 200
     expect cy.get("/listings/1").status() == 404
@@ -375,7 +385,7 @@ fn stored_places() -> List<Text> {
 test "an older booking takes its places at the first start, listed or not, and keeps them" {
   with_upgraded_server(() => {
     (ann, cy) = (old_member(2), old_member(4))
-    expected = attic_and_barn_booking.replace("Attic", "Loft")
+    expected = expected_booking(loft_place)
     expect cy.get("/bookings/1").body == expected
 
     expect ann.patch("/listings/1", `{"name": "Garret"}`).status() == 200
@@ -487,7 +497,7 @@ test "only its traveler is told that a host canceled a booking, even after a res
 test "a host who booked their own listing is answered by the route that they canceled with" {
   with_server(() => {
     ann = add_member("ann")
-    id = add_listing(ann, "Attic")
+    id = add_listing(ann, attic)
     for night in [1, 2] {
       expect book(ann, [stay(id, night, night + 1)], 13_000).int_at("id") == night
     }
@@ -526,13 +536,20 @@ test "a stay can only be called off by its listing's host, at that listing" {
   with_server(() => {
     (ann, bo) = add_booked_attic()
     (cy, before) = (add_member("cy"), bo.get("/bookings/1").body)
-    (barn, cabin) = (add_listing(ann, "Barn"), add_listing(cy, "Cabin"))
-    expect book(bo, [stay(barn, 1, 3), stay(cabin, 3, 5)], 46_000).status() == 201
+    (cabin_id, lodge_id) = (add_listing(ann, cabin), add_listing(cy, lodge))
+    expect book(bo, [stay(cabin_id, 1, 3), stay(lodge_id, 3, 5)], 46_000).status() == 201
 
     // Nor are the others told that it has begun.
     move_clock(day * each(0, 123))
     missing = call_off(ann, 1, 99)
-    for (client, id) in [(bo, 1), (admin(), 1), (cy, 1), (ann, barn), (cy, cabin), (ann, 99)] {
+    for (client, id) in [
+      (bo, 1),
+      (admin(), 1),
+      (cy, 1),
+      (ann, cabin_id),
+      (cy, lodge_id),
+      (ann, 99),
+    ] {
       reply = call_off(client, id, 1)
       expect reply.status() == 404 and reply.body == missing.body
     }
@@ -652,11 +669,12 @@ test "a booking that a host canceled is listed for its traveler alone, with its 
 test "a cancellation has its places in the trip's order, whatever their names" {
   with_server(() => {
     ann = add_member("ann")
-    (first, second) = each(("NULL", `A \"b\", {c} \\`), ("Twin", "Twin"))
-    (later, earlier) = (add_listing(ann, second), add_listing(ann, first))
+    (first, second) = each(("NULL", `A "b", {c} \`), ("Twin", "Twin"))
+    later = add_listing(ann, Listing { ..attic, name: second })
+    earlier = add_listing(ann, Listing { ..attic, name: first })
     expect book(ann, [stay(earlier, 1, 3), stay(later, 3, 5)], 46_000).status() == 201
     expect call_off(ann, later, 1).status() == 204
-    expect ann.get("/cancellations").json_at("items.0.places") == "[\"{first}\",\"{second}\"]"
+    expect ann.get("/cancellations").json_at("items.0.places") == json.encode([first, second])
   })
 }
 
@@ -677,23 +695,24 @@ test "a cancellation that an older build saved has only its id" {
 test "a search finds the listed places in its area that suit the party, cheapest first" {
   with_server(() => {
     ann = add_member("ann")
-    (attic, barn) = (add_listing(ann, "Attic"), add_listing(ann, "Barn", latitude: 43.08))
-    far = add_listing(ann, "Far", latitude: 43.1)
-    _ = add_listing(ann, "Hidden", `"is_listed": false`)
+    (attic_id, cabin_id) =
+      (add_listing(ann, attic), add_listing(ann, Listing { ..cabin, latitude: 43.08 }))
+    far_id = add_listing(ann, Listing { ..attic, name: "Far", latitude: 43.1 })
+    _ = add_listing(ann, Listing { ..attic, name: "Hidden", is_listed: false })
     _ = ann.patch(
-      "/listings/{barn}",
+      "/listings/{cabin_id}",
       `{"cleaning_fee_cents": 0, "max_guests": 4, "amenities": ["pool", "wifi"]}`,
     )
 
-    expect offered(search(ann, 1, 3), "stays.0.name") == `"Barn" "Attic"`
+    expect offered(search(ann, 1, 3), "stays.0.name") == `"Cabin" "Attic"`
     expect offered(search(ann, 1, 3), "total_cents") == "20000 23000"
     expect offered(search(ann, 1, 3, "&radius_km=12"), "stays.0.listing_id")
-      == "{barn} {attic} {far}"
+      == "{cabin_id} {attic_id} {far_id}"
     for more in ["&guests=4", "&amenity=wifi&amenity=pool", "&limit=1"] {
-      expect offered(search(ann, 1, 3, more), "stays.0.name") == `"Barn"`
+      expect offered(search(ann, 1, 3, more), "stays.0.name") == `"Cabin"`
     }
 
-    _ = ann.patch("/listings/{barn}", `{"longitude": 6}`)
+    _ = ann.patch("/listings/{cabin_id}", `{"longitude": 6}`)
     expect offered(search(ann, 1, 3), "stays.0.name") == `"Attic"`
     for more in ["&amenity=WiFi", "&radius_km=0", "&max_shift_days=8"] {
       expect search(ann, 1, 3, more).status() == 400
@@ -701,17 +720,19 @@ test "a search finds the listed places in its area that suit the party, cheapest
   })
 }
 
+data WithGuest is json.Json { listing: format.Flat<Listing>, guest: Int }
+
 test "a search with an unknown name is refused, just as a body is" {
   with_server(() => {
     ann = add_member("ann")
-    _ = add_listing(ann, "Attic")
+    _ = add_listing(ann, attic)
     for more in ["&amenities=pool", "&guest=5", "&Guests=5", "&amenity[]=pool", "&pool", "&=5"] {
       reply = search(ann, 1, 3, more)
       expect reply.status() == 400 and reply.text_at("code") == "unknown_name"
     }
 
-    expect search(ann, 1, 3, "&guest=5").body
-      == ann.post("/listings", listing_body("Barn", `"guest": 5`)).body
+    with_guest = json.encode(WithGuest { listing: format.Flat(barn), guest: 5 })
+    expect search(ann, 1, 3, "&guest=5").body == ann.post("/listings", with_guest).body
 
     // An escaped name and an empty pair aren't unknown.
     known = "&%61menity=wifi&&guests=2&radius_km=1&max_shift_days=0&max_move_km=0&limit=1&"
@@ -722,9 +743,9 @@ test "a search with an unknown name is refused, just as a body is" {
 test "dates are shifted to an arrival day, or past another guest and the cleaning after them" {
   with_server(() => {
     ann = add_member("ann")
-    _ = add_listing(ann, "Attic", `"arrival_days": ["saturday"]`)
-    barn = add_listing(ann, "Barn", `"cleaning_days": 7`)
-    expect book(ann, [stay(barn, 3, 5)], 23_000).status() == 201
+    _ = add_listing(ann, Listing { ..attic, arrival_days: ["saturday"] })
+    cabin_id = add_listing(ann, Listing { ..cabin, cleaning_days: 7 })
+    expect book(ann, [stay(cabin_id, 3, 5)], 23_000).status() == 201
 
     reply = search(ann, 11, 13, "&max_shift_days=1")
     expect offered(reply, "kind") == `"shifted" "shifted"`
@@ -737,7 +758,7 @@ test "dates are shifted to an arrival day, or past another guest and the cleanin
 test "the dates that a traveler can go narrow the shifts, and have to include the stay" {
   with_server(() => {
     ann = add_member("ann")
-    _ = set_nights(ann, add_listing(ann, "Attic"), 10, 10, `"arrival_days": []`)
+    _ = set_nights(ann, add_listing(ann, attic), 10, 10, `"arrival_days": []`)
     for (more, shifts) in [
       ("&earliest_check_in=2027-07-10", "1 2 3"),
       ("&latest_check_out=2027-07-20", "-1 -2 -3"),
@@ -765,19 +786,19 @@ test "the dates that a traveler can go narrow the shifts, and have to include th
 test "a split stay can be booked as it was offered, and is then no longer offered" {
   with_server(() => {
     (ann, bo) = (add_member("ann"), add_member("bo"))
-    (attic, barn) = (add_listing(ann, "Attic"), add_listing(ann, "Barn", latitude: 43.02))
-    _ = set_nights(ann, attic, 16, 31, `"is_closed": true`)
-    _ = set_nights(ann, barn, 1, 15, `"is_closed": true`)
+    (attic_id, barn_id) = (add_listing(ann, attic), add_listing(ann, barn))
+    _ = set_nights(ann, attic_id, 16, 31, `"is_closed": true`)
+    _ = set_nights(ann, barn_id, 1, 15, `"is_closed": true`)
     expect search(bo, 10, 20, "&max_move_km=2").int_at("offers.size") == 0
 
     reply = search(bo, 10, 20)
-    expect offered(reply, "kind") == `"split"` and offered(reply, "total_cents") == "106000"
+    expect offered(reply, "kind") == `"split"` and offered(reply, "total_cents") == "115000"
     expect offered(reply, "departure_percent") == "12"
     expect 2222 <= reply.int_at("offers.0.move_meters") <= 2226
 
     stays = json.decode<List<WantedStay>>(reply.json_at("offers.0.stays"))
-    expect stays == [stay(attic, 10, 16), stay(barn, 16, 20)]
-    expect book(bo, stays, 106_000).status() == 201
+    expect stays == [stay(attic_id, 10, 16), stay(barn_id, 16, 20)]
+    expect book(bo, stays, 115_000).status() == 201
     expect search(bo, 10, 20).int_at("offers.size") == 0
   })
 }
@@ -794,10 +815,10 @@ fn open_only(host: TestClient, id: Int, nights: (Int, Int)) {
 }
 
 // Each has its first and its last open night. Returns their hosts.
-fn open_attic_and_barn(attic: (Int, Int), barn: (Int, Int)) -> (TestClient, TestClient) {
+fn open_attic_and_barn(at_attic: (Int, Int), at_barn: (Int, Int)) -> (TestClient, TestClient) {
   (ann, bo) = add_attic_and_barn()
-  open_only(ann, 1, attic)
-  open_only(bo, 2, barn)
+  open_only(ann, 1, at_attic)
+  open_only(bo, 2, at_barn)
   (ann, bo)
 }
 
@@ -817,7 +838,7 @@ const two_days_later: Text = "shifted_split 2: Attic 2..8, Barn 8..12, 115000 22
 
 test "a pair is offered on its best shifted dates alone, and is booked and canceled like any split" {
   with_server(() => {
-    _ = open_attic_and_barn(attic: (2, 7), barn: (6, 14))
+    _ = open_attic_and_barn(at_attic: (2, 7), at_barn: (6, 14))
     cy = add_member("cy")
     expect ten_nights(cy) == [two_days_later]
 
@@ -834,7 +855,7 @@ test "a pair is offered on its best shifted dates alone, and is booked and cance
 
 test "a shifted split keeps to the latest check-out and to max_shift_days" {
   with_server(() => {
-    (ann, _) = open_attic_and_barn(attic: (2, 7), barn: (6, 14))
+    (ann, _) = open_attic_and_barn(at_attic: (2, 7), at_barn: (6, 14))
     expect ten_nights(ann, "&latest_check_out={july(thursday + 12)}") == [two_days_later]
     expect ten_nights(ann, "&latest_check_out={july(thursday + 11)}").is_empty()
     expect ten_nights(ann, "&latest_check_out={july(thursday + 20)}&max_shift_days=1").is_empty()
@@ -847,7 +868,7 @@ test "a shifted split keeps to the latest check-out and to max_shift_days" {
 
 test "each half of a shifted split keeps its host's rules, on the shifted dates" {
   with_server(() => {
-    (ann, bo) = open_attic_and_barn(attic: (2, 7), barn: (6, 14))
+    (ann, bo) = open_attic_and_barn(at_attic: (2, 7), at_barn: (6, 14))
     expect book(ann, [stay(2, thursday + 13, thursday + 15)], 28_000).status() == 201
     expect ann.patch("/listings/1", `{"arrival_days": ["sunday"]}`).status() == 200
     expect bo.patch("/listings/2", `{"min_nights": 6}`).status() == 200
@@ -859,7 +880,7 @@ test "each half of a shifted split keeps its host's rules, on the shifted dates"
 
 test "a pair's split stays, and its shifted split is offered too only if it ranks ahead" {
   with_server(() => {
-    (ann, bo) = open_attic_and_barn(attic: (-3, 5), barn: (6, 14))
+    (ann, bo) = open_attic_and_barn(at_attic: (-3, 5), at_barn: (6, 14))
     expect ten_nights(ann) == ["split 0: Attic 0..6, Barn 6..10, 115000 12%"]
 
     expect set_nights(bo, 2, thursday + 9, thursday + 9, `"nightly_cents": 40000`).status() == 204
@@ -873,7 +894,7 @@ test "a pair's split stays, and its shifted split is offered too only if it rank
 
 test "nobody is asked to move on dates when one of the two would take the whole trip" {
   with_server(() => {
-    (ann, bo) = open_attic_and_barn(attic: (1, 7), barn: (1, 10))
+    (ann, bo) = open_attic_and_barn(at_attic: (1, 7), at_barn: (1, 10))
     expect ten_nights(ann) == ["shifted 1: Barn 1..11, 124000 5%"]
 
     open_only(ann, 1, (1, 10))
@@ -891,9 +912,16 @@ test "nobody is asked to move on dates when one of the two would take the whole 
 
 test "a third listing that takes the shifted dates doesn't hide a split on them" {
   with_server(() => {
-    (ann, _) = open_attic_and_barn(attic: (1, 7), barn: (6, 10))
-    villa = listing_body("Villa", `"min_nights": 10`).replace("10000", "20000").replace("3000", "0")
-    open_only(ann, ann.post("/listings", villa).int_at("id"), (1, 10))
+    (ann, _) = open_attic_and_barn(at_attic: (1, 7), at_barn: (6, 10))
+    villa = Listing {
+      ..attic,
+      name: "Villa",
+      nightly_cents: 20_000,
+      cleaning_fee_cents: 0,
+      min_nights: 10,
+    }
+
+    open_only(ann, add_listing(ann, villa), (1, 10))
     expect ten_nights(ann) == [
       "shifted_split 1: Attic 1..8, Barn 8..11, 113000 17%",
       "shifted 1: Villa 1..11, 200000 5%",
@@ -903,7 +931,7 @@ test "a third listing that takes the shifted dates doesn't hide a split on them"
 
 test "of a pair's shifts that tie, the earlier is offered, unless the traveler can't go then" {
   with_server(() => {
-    (ann, bo) = open_attic_and_barn(attic: (-3, 4), barn: (5, 14))
+    (ann, bo) = open_attic_and_barn(at_attic: (-3, 4), at_barn: (5, 14))
     expect ann.patch("/listings/1", `{"arrival_days": ["wednesday", "friday"]}`).status() == 200
     expect bo.patch("/listings/2", `{"nightly_cents": 10000}`).status() == 200
     expect ten_nights(ann) == ["shifted_split -1: Attic -1..5, Barn 5..9, 107000 17%"]
@@ -921,7 +949,7 @@ test "the area of a search or a booking reaches exactly its radius, in every dir
     outside = [(3000, 1, 0), (0, 3000, 1), (1, 0, 3000), (1001, -2000, 2000)]
     for (x, y, z) in inside[..] + outside {
       for sign in [1, -1] {
-        id = add_listing(ann, "Attic")
+        id = add_listing(ann, attic)
         expect write_directly([
           """
             update listing
@@ -943,7 +971,7 @@ test "the area of a search or a booking reaches exactly its radius, in every dir
 test "a booking counts from as far away as the longest cleaning, on either side" {
   with_server(() => {
     ann = add_member("ann")
-    id = add_listing(ann, "Attic", `"cleaning_days": 30`)
+    id = add_listing(ann, Listing { ..attic, cleaning_days: 30 })
 
     // These leave only July 10 to 12.
     for (check_in, check_out) in [("2027-06-09", "2027-06-10"), ("2027-08-11", "2027-08-12")] {
@@ -965,7 +993,7 @@ test "a booking counts from as far away as the longest cleaning, on either side"
 test "each of 501 listings has its own nights and bookings, though they're loaded in batches" {
   with_server(() => {
     ann = add_member("ann")
-    for _ in 0..501 { _ = add_listing(ann, "Attic", `"arrival_days": []`) }
+    for _ in 0..501 { _ = add_listing(ann, Listing { ..attic, arrival_days: [] }) }
     for id in [1, 249, 250, 251, 252, 500, 501] {
       _ = set_nights(ann, id, 3, 3, "\"arrival_days\": [\"saturday\"], \"nightly_cents\": {id}")
     }
@@ -983,7 +1011,7 @@ test "each of 501 listings has its own nights and bookings, though they're loade
 test "a search or a booking may have 90 nights, and any that's on sale today in UTC" {
   with_server(() => {
     ann = add_member("ann")
-    listing_id = add_listing(ann, "Attic")
+    listing_id = add_listing(ann, attic)
     move_clock(14h + 55m)  // to just before midnight
     for (check_in, check_out, code) in [
       ("2027-02-28", "2027-03-02", "not_on_sale"),
@@ -1035,7 +1063,7 @@ test "when two split stays want the same half, the loser holds nothing" {
   set_time_limit(5m)
   with_server(() => {
     (ann, bo) = (add_member("ann"), add_member("bo"))
-    for name in ["Attic", "Barn", "Cabin"] { _ = add_listing(ann, name) }
+    for listing in [attic, cabin, lodge] { _ = add_listing(ann, listing) }
     (first, second) = race(
       () => book(ann, [stay(1, 1, 3), stay(3, 3, 5)], 46_000).status(),
       () => book(bo, [stay(2, 1, 3), stay(3, 3, 5)], 46_000).status(),
@@ -1051,7 +1079,7 @@ test "two bookings at once can't squeeze out a cleaning day" {
   set_time_limit(5m)
   with_server(() => {
     (ann, bo) = (add_member("ann"), add_member("bo"))
-    id = add_listing(ann, "Attic", `"cleaning_days": 1`)
+    id = add_listing(ann, Listing { ..attic, cleaning_days: 1 })
     (first, second) = race(
       () => book(ann, [stay(id, 1, 3)], 23_000).status(),
       () => book(bo, [stay(id, 3, 5)], 23_000).status(),
@@ -1064,7 +1092,7 @@ test "two requests at once can't both take the last place in a quota" {
   set_time_limit(5m)
   with_server(() => {
     ann = add_member("ann")
-    id = add_listing(ann, "Attic")
+    id = add_listing(ann, attic)
     copy_listing(id, 998)
 
     // The first of these ends today, so 99 are upcoming.
@@ -1078,8 +1106,7 @@ test "two requests at once can't both take the last place in a quota" {
 
     code = each("too_many_listings", "too_many_bookings")
     (first, second) = if code == "too_many_listings" {
-      body = listing_body("Barn")
-      race(() => ann.post("/listings", body), () => ann.post("/listings", body))
+      race(() => post_listing(ann, barn), () => post_listing(ann, barn))
     } else {
       race(
         () => book(ann, [stay(2, 1, 3), stay(4, 3, 5)], 46_000),
@@ -1097,7 +1124,7 @@ test "a retry that overlaps its first try books once, and gets the same reply" {
   set_time_limit(5m)
   with_server(() => {
     ann = add_member("ann")
-    stays = [stay(add_listing(ann, "Attic"), 1, 3), stay(add_listing(ann, "Barn"), 3, 5)]
+    stays = [stay(add_listing(ann, attic), 1, 3), stay(add_listing(ann, cabin), 3, 5)]
     retrying = with_key(ann, 1)
     (first, retry) = race(() => book(retrying, stays, 46_000), () => book(retrying, stays, 46_000))
     expect first.status() == 201 and retry.body == first.body
@@ -1109,7 +1136,7 @@ test "whatever fails, a split stay has both halves or neither, and a retry books
   set_time_limit(5m)
   with_server(() => {
     ann = add_member("ann")
-    stays = [stay(add_listing(ann, "Attic"), 1, 3), stay(add_listing(ann, "Barn"), 3, 5)]
+    stays = [stay(add_listing(ann, attic), 1, 3), stay(add_listing(ann, cabin), 3, 5)]
     retrying = ann.with_header("idempotency-key", "k")
     first_try = simulate(() => book(retrying, stays, 46_000))
     saved = count_bookings_and_stays()
@@ -1124,7 +1151,7 @@ test "whatever fails, canceling frees both halves or neither" {
   set_time_limit(5m)
   with_server(() => {
     ann = add_member("ann")
-    stays = [stay(add_listing(ann, "Attic"), 1, 3), stay(add_listing(ann, "Barn"), 3, 5)]
+    stays = [stay(add_listing(ann, attic), 1, 3), stay(add_listing(ann, cabin), 3, 5)]
     id = book(ann, stays, 46_000).int_at("id")
     reply = simulate(() => ann.delete("/bookings/{id}"))
     left = count_bookings_and_stays()
@@ -1192,16 +1219,16 @@ test "a booking that races its host's changes has the agreed total, and no chang
   set_time_limit(5m)
   with_server(() => {
     (ann, bo) = (add_member("ann"), add_member("bo"))
-    (attic, barn) = (add_listing(ann, "Attic"), add_listing(ann, "Barn"))
+    (attic_id, cabin_id) = (add_listing(ann, attic), add_listing(ann, cabin))
     replies = simulate(only: [], () => tasks.map_index(3, i => match i {
-      0 => book(bo, [stay(attic, 1, 3), stay(barn, 3, 5)], 46_000)
-      1 => set_nights(ann, barn, 4, 5, `"nightly_cents": 500`)
-      else => set_nights(ann, barn, 5, 5, `"is_closed": true`)
+      0 => book(bo, [stay(attic_id, 1, 3), stay(cabin_id, 3, 5)], 46_000)
+      1 => set_nights(ann, cabin_id, 4, 5, `"nightly_cents": 500`)
+      else => set_nights(ann, cabin_id, 5, 5, `"is_closed": true`)
     }))
 
     expect replies[1].status() == 204 and replies[2].status() == 204
-    expect early_july(bo, barn, "nightly_cents") == "10000 10000 10000 500 500"
-    expect early_july(bo, barn, "is_closed") == "false false false false true"
+    expect early_july(bo, cabin_id, "nightly_cents") == "10000 10000 10000 500 500"
+    expect early_july(bo, cabin_id, "is_closed") == "false false false false true"
     if replies[0].status() == 201 {
       expect bo.get("/bookings").int_at("items.0.total_cents") == 46_000
     } else {
@@ -1292,7 +1319,7 @@ test "a member's token that's replaced while its request is held changes nothing
 // Sam is staff, as account 2, hosts Attic, as listing 1, and has booking 1 there.
 fn add_sam_with_booking() -> TestClient {
   sam = add_member("sam", role: "staff")
-  expect book(sam, [stay(add_listing(sam, "Attic"), 1, 5)], 43_000).int_at("id") == 1
+  expect book(sam, [stay(add_listing(sam, attic), 1, 5)], 43_000).int_at("id") == 1
   sam
 }
 
@@ -1300,7 +1327,7 @@ fn add_sam_with_booking() -> TestClient {
 const every_write: List<(Text, Text, Text)> = [
   ("POST", "/accounts", new_staff),
   ("POST", "/accounts/2/token", ""),
-  ("POST", "/listings", listing_body("Barn")),
+  ("POST", "/listings", json.encode(barn)),
   ("PATCH", "/listings/1", `{"nightly_cents": 1}`),
   (
     "PATCH",
@@ -1466,7 +1493,7 @@ test "once any change to a listing is answered, no stay appears there on the old
 // Just after, another member searches an empty area. Everyone has to be answered.
 fn expect_quick_search_to_finish_first(busy_members: Int, searches_each: Int) {
   (crowd, bo) = (List.filled_by(busy_members, _ => add_member("ann")), add_member("bo"))
-  copy_listing(add_listing(bo, "Attic"), 4000)
+  copy_listing(add_listing(bo, attic), 4000)
   set_peer("sql", :slow(50ms))
   (quick_end, slow_ends) = tasks.all(
     () => {
@@ -1496,7 +1523,7 @@ test "however many searches two members send, a third has a turn at once" {
 test "a search that has waited 15 seconds for a turn is told that the server is busy" {
   with_server(() => {
     ann = add_member("ann")
-    _ = add_listing(ann, "Attic")
+    _ = add_listing(ann, attic)
     set_peer("sql", :slow(500ms))
     began = Clock.monotonic()
     ends = tasks.map_index(20, _ => (search(ann, 1, 3), Clock.monotonic() - began))
@@ -1511,7 +1538,7 @@ test "a search that has waited 15 seconds for a turn is told that the server is 
 test "a search that runs out of time after it gets its turn is told that the server is busy" {
   with_server(() => {
     ann = add_member("ann")
-    copy_listing(add_listing(ann, "Attic"), 9000)
+    copy_listing(add_listing(ann, attic), 9000)
     set_peer("sql", :slow(400ms))
     began = Clock.monotonic()
     reply = search(ann, 1, 3)
@@ -1530,7 +1557,7 @@ fn count_kept_replies() -> Int { test_db.rows("select key from acted_once").size
 test "a member can't fill the database by repeating an empty change under new keys" {
   with_three_keys_a_day(() => {
     ann = add_member("ann")
-    id = add_listing(ann, "Attic")
+    id = add_listing(ann, attic)
     for key in 0..10 { _ = with_key(ann, key).patch("/listings/{id}", `{}`) }
     expect count_kept_replies() == 3
   })
@@ -1542,7 +1569,7 @@ type Write = add_listing | change_listing | change_calendar | book | cancel | ca
 fn Write.send(self, host: TestClient, id: Int, n: Int) -> Reply {
   (keyed, night) = (with_key(host, n), [stay(id, n, n + 1)])
   match self {
-    :add_listing => keyed.post("/listings", listing_body("Barn"))
+    :add_listing => post_listing(keyed, barn)
     :change_listing => keyed.patch("/listings/{id}", `{}`)
     :change_calendar => set_nights(keyed, id, n, n, `"is_closed": true`)
     :book => book(keyed, night, 13_000)
@@ -1555,7 +1582,7 @@ test "any writes that a member sends at once keep only their day's keys" (writes
   set_time_limit(5m)
   with_three_keys_a_day(() => {
     ann = add_member("ann")
-    id = add_listing(ann, "Attic")
+    id = add_listing(ann, attic)
     statuses = tasks.map_index(5, i => writes[i].send(ann, id, i + 1).status())
     expect statuses.count(status => status < 300) == 3
       and statuses.count(status => status == 429) == 2
@@ -1566,7 +1593,7 @@ test "any writes that a member sends at once keep only their day's keys" (writes
 test "running out of keys stops only that member's writes that have one, and only for a day" {
   with_three_keys_a_day(() => {
     (ann, bo) = (add_member("ann"), add_member("bo"))
-    id = add_listing(ann, "Attic")
+    id = add_listing(ann, attic)
     expect [1, 2, 3, 4].map(n => Write.book.send(ann, id, n).status()) == [201, 201, 201, 429]
     expect with_key(ann, 4).get("/bookings").int_at("items.size") == 3
     expect book(ann, [stay(id, 4, 5)], 13_000).status() == 201
@@ -1584,7 +1611,7 @@ test "running out of keys stops only that member's writes that have one, and onl
 test "the database itself refuses a shared night, a lost cleaning day, half a trip or a wrong total" {
   with_server(() => {
     ann = add_member("ann")
-    id = add_listing(ann, "Attic")
+    id = add_listing(ann, attic)
     expect database_accepts(10) and not database_accepts(10)
 
     _ = ann.patch("/listings/{id}", `{"cleaning_days": 1}`)
@@ -1597,19 +1624,19 @@ test "the database itself refuses a shared night, a lost cleaning day, half a tr
 test "the database itself refuses to remove or change one half of a saved split stay" {
   with_server(() => {
     ann = add_member("ann")
-    [attic, barn, cabin] = ["Attic", "Barn", "Cabin"].map(name => add_listing(ann, name))
-      else panic("there are three names")
-    booked = book(ann, [stay(attic, 1, 3), stay(barn, 3, 5)], 46_000)
-    for (half, check_in) in [(attic, july(1)), (barn, july(3))] {
+    (attic_id, cabin_id, lodge_id) =
+      (add_listing(ann, attic), add_listing(ann, cabin), add_listing(ann, lodge))
+    booked = book(ann, [stay(attic_id, 1, 3), stay(cabin_id, 3, 5)], 46_000)
+    for (half, check_in) in [(attic_id, july(1)), (cabin_id, july(3))] {
       changes: List<List<sql.Statement>> = [
         ["delete from stay where listing_id = {half}"],
         ["delete from stay"],
         ["update stay set check_in = check_in + 1 where listing_id = {half}"],
         ["update stay set check_out = check_out + 1 where listing_id = {half}"],
         ["update stay set cleaning_fee_cents = 0 where listing_id = {half}"],
-        ["insert into stay select id, {cabin}, check_in, check_in + 1, 0, 0 from booking"],
+        ["insert into stay select id, {lodge_id}, check_in, check_in + 1, 0, 0 from booking"],
         // After each of these, the booking would still add up.
-        ["update stay set listing_id = {cabin} where listing_id = {half}"],
+        ["update stay set listing_id = {lodge_id} where listing_id = {half}"],
         ["update stay set name = 'Shed' where listing_id = {half}"],
         ["update stay set latitude = 48, longitude = 6 where listing_id = {half}"],
         ["update stay set max_guests = 1, amenities = array['pool'] where listing_id = {half}"],
@@ -1625,7 +1652,7 @@ test "the database itself refuses to remove or change one half of a saved split 
           "delete from stay where listing_id = {half}",
           """
             insert into stay
-            select id, {cabin}, {check_in}::date, {check_in}::date + 2, 20000, 3000 from booking
+            select id, {lodge_id}, {check_in}::date, {check_in}::date + 2, 20000, 3000 from booking
             """,
         ],
       ]
@@ -1643,15 +1670,15 @@ test "the database itself refuses to remove or change one half of a saved split 
 test "the database itself refuses new halves that have a gap or an overlap" {
   with_server(() => {
     ann = add_member("ann")
-    (attic, barn) = (add_listing(ann, "Attic"), add_listing(ann, "Barn"))
+    (attic_id, cabin_id) = (add_listing(ann, attic), add_listing(ann, cabin))
     for gap in [1, -1, 0] {
       outcome = write_directly([
         """
           insert into booking (traveler_id, guests, check_in, check_out, total_cents)
           values (1, 1, '2027-07-01', '2027-07-05', 260)
           """,
-        "insert into stay select id, {attic}, check_in, check_in + 2, 100, 30 from booking",
-        "insert into stay select id, {barn}, check_in + {2 + gap}::int, check_out, 100, 30 from booking",
+        "insert into stay select id, {attic_id}, check_in, check_in + 2, 100, 30 from booking",
+        "insert into stay select id, {cabin_id}, check_in + {2 + gap}::int, check_out, 100, 30 from booking",
       ])
       expect outcome == if gap == 0 { "saved" } else { "it broke the rule booking_is_whole" }
     }
@@ -1686,18 +1713,18 @@ fn seen_by(client: TestClient) -> List<Text> {
 test "a host can't tell who booked a stay, for how many, or where its other half is" {
   with_server(() => {
     (ann, bo, cy, di) = (add_member("ann"), add_member("bo"), add_member("cy"), add_member("di"))
-    (attic, barn, cabin) =
-      (add_listing(ann, "Attic"), add_listing(di, "Barn"), add_listing(di, "Cabin"))
-    _ = di.patch("/listings/{cabin}", `{"cleaning_fee_cents": 0}`)
-    expect book(bo, [stay(attic, 1, 3), stay(barn, 3, 5)], 46_000).status() == 201
-    expect book(cy, [stay(cabin, 3, 5)], 20_000).status() == 201
+    (attic_id, cabin_id, lodge_id) =
+      (add_listing(ann, attic), add_listing(di, cabin), add_listing(di, lodge))
+    _ = di.patch("/listings/{lodge_id}", `{"cleaning_fee_cents": 0}`)
+    expect book(bo, [stay(attic_id, 1, 3), stay(cabin_id, 3, 5)], 46_000).status() == 201
+    expect book(cy, [stay(lodge_id, 3, 5)], 20_000).status() == 201
     before = [ann, admin(), bo].map(seen_by)
 
     // Anyone may see which nights are taken, so these take the same ones, under the same ids.
     expect write_directly(["delete from booking", "select setval('booking_id_seq', 1, false)"])
       == "saved"
-    expect book(cy, [stay(attic, 1, 3), stay(cabin, 3, 5)], 43_000, guests: 1).status() == 201
-    expect book(bo, [stay(barn, 3, 5)], 23_000).status() == 201
+    expect book(cy, [stay(attic_id, 1, 3), stay(lodge_id, 3, 5)], 43_000, guests: 1).status() == 201
+    expect book(bo, [stay(cabin_id, 3, 5)], 23_000).status() == 201
     expect seen_by(ann) == before[0] and seen_by(admin()) == before[1]
     expect seen_by(bo) != before[2]
   })
@@ -1707,7 +1734,7 @@ test "to anyone but its host, an unlisted listing is just like one that doesn't 
   with_server(() => {
     (ann, bo) = (add_member("ann"), add_member("bo"))
     before = [bo, admin(), ann].map(seen_by)
-    id = add_listing(ann, "Attic")
+    id = add_listing(ann, attic)
     _ = set_nights(ann, id, 2, 3, `"nightly_cents": 777`)
     expect book(ann, [stay(id, 5, 7)], 23_000).status() == 201
     expect book(ann, [stay(id, 8, 9)], 13_000).int_at("id") == 2
@@ -1725,8 +1752,8 @@ test "no other route gives away an unlisted listing" {
     with_server,
     worlds => {
       (ann, bo) = (add_member("ann"), add_member("bo"))
-      hidden = listing_body("Attic", `"is_listed": false`)
-      _ = worlds.secretly(owner: ann, outsiders: [bo], () => ann.post("/listings", hidden))
+      hidden = Listing { ..attic, is_listed: false }
+      _ = worlds.secretly(owner: ann, outsiders: [bo], () => post_listing(ann, hidden))
     },
     except: ["GET /search", "POST /listings"],
   )
@@ -1736,7 +1763,7 @@ test "no other route gives away an unlisted listing" {
 
 fn set_up_member(name: Str) -> Customer {
   member = add_member(name)
-  ids = [add_listing(member, name), add_listing(member, name)]
+  ids = List.filled_by(2, _ => add_listing(member, Listing { ..attic, name }))
 
   // The access test would take a number for an id if it were the same as one.
   _ = set_nights(member, ids[0], 20, 21, `"min_nights": 77`)

@@ -1,6 +1,7 @@
 // The clients, places and requests that the scenes share.
 import json
 import server/scenarios { Reply, TestClient, as_user }
+import ./places { Listing, attic, barn }
 
 // ## Accounts
 
@@ -29,32 +30,18 @@ pub fn with_key(client: TestClient, key: Int) -> TestClient {
 
 // ## Listings
 
-// A listing for two with wifi, at 100.00 a night plus 30.00. `more` has further JSON members.
-pub fn listing_body(name: Str, more: Str = "", latitude: F64 = 43.0) -> Text {
-  """
-    \{"name": "{name}", "latitude": {latitude}, "longitude": 5.0, "max_guests": 2,
-    "amenities": ["wifi"], "nightly_cents": 10000, "cleaning_fee_cents": 3000
-    {if more.is_empty() { "" } else { "," }} {more}}
-    """
+pub fn post_listing(host: TestClient, listing: Listing) -> Reply {
+  host.post("/listings", json.encode(listing))
 }
 
-pub fn add_listing(host: TestClient, name: Str, more: Str = "", latitude: F64 = 43.0) -> Int {
-  host.post("/listings", listing_body(name, more, latitude)).int_at("id")
+pub fn add_listing(host: TestClient, listing: Listing) -> Int {
+  post_listing(host, listing).int_at("id")
 }
-
-pub const attic_place: Str =
-  `{"name":"Attic","latitude":43,"longitude":5,"max_guests":2,"amenities":["wifi","crib"]}`
-
-pub const barn_place: Str =
-  `{"name":"Barn","latitude":43.02,"longitude":5,"max_guests":4,"amenities":["wifi"]}`
 
 // Adds Attic and Barn as listings 1 and 2, and returns their hosts.
 pub fn add_attic_and_barn() -> (TestClient, TestClient) {
   (ann, bo) = (add_member("ann"), add_member("bo"))
-  attic = attic_place.replace("}", `,"nightly_cents":10000,"cleaning_fee_cents":3000}`)
-  barn = barn_place.replace("}", `,"nightly_cents":12000,"cleaning_fee_cents":4000}`)
-  expect ann.post("/listings", attic).int_at("id") == 1
-  expect bo.post("/listings", barn).int_at("id") == 2
+  expect add_listing(ann, attic) == 1 and add_listing(bo, barn) == 2
   (ann, bo)
 }
 
@@ -107,15 +94,15 @@ pub fn is_outside_area(reply: Reply) -> Bool {
 }
 
 pub fn book_attic_and_barn(traveler: TestClient) -> Reply {
-  attic = WantedStay { listing_id: 1, check_in: "2027-03-31", check_out: "2027-04-06" }
-  barn = WantedStay { listing_id: 2, check_in: "2027-04-06", check_out: "2027-04-10" }
-  book(traveler, [attic, barn], 115_000)
+  first = WantedStay { listing_id: 1, check_in: "2027-03-31", check_out: "2027-04-06" }
+  second = WantedStay { listing_id: 2, check_in: "2027-04-06", check_out: "2027-04-10" }
+  book(traveler, [first, second], 115_000)
 }
 
 // Adds Attic as listing 1, and July 1 to 5 there as booking 1. Returns the host and the traveler.
 pub fn add_booked_attic() -> (TestClient, TestClient) {
   (ann, bo) = (add_member("ann"), add_member("bo"))
-  expect book(bo, [stay(add_listing(ann, "Attic"), 1, 5)], 43_000).int_at("id") == 1
+  expect book(bo, [stay(add_listing(ann, attic), 1, 5)], 43_000).int_at("id") == 1
   (ann, bo)
 }
 
