@@ -27,6 +27,7 @@ import ./scenes/stored {
   write_directly,
 }
 import ./scenes/timing { hold, race, race_both_ways }
+import ./scenes/writes { Write, new_staff }
 
 with scenarios
 
@@ -1281,8 +1282,6 @@ fn end_every_token() {
   expect write_directly(["update account set token_hash = null"]) == "saved"
 }
 
-const new_staff: Str = `{"name": "eve", "role": "staff"}`
-
 test "a staff token that's ended while its request is held issues no token and adds no account" {
   with_server(() => {
     sam = add_member("sam", role: "staff")
@@ -1323,38 +1322,14 @@ fn add_sam_with_booking() -> TestClient {
   sam
 }
 
-// A request of Sam's to each route that writes.
-const every_write: List<(Text, Text, Text)> = [
-  ("POST", "/accounts", new_staff),
-  ("POST", "/accounts/2/token", ""),
-  ("POST", "/listings", json.encode(barn)),
-  ("PATCH", "/listings/1", `{"nightly_cents": 1}`),
-  (
-    "PATCH",
-    "/listings/1/calendar",
-    `{"first_night": "2027-07-09", "last_night": "2027-07-09", "is_closed": true}`,
-  ),
-  (
-    "POST",
-    "/bookings",
-    json.object()
-      .put("guests", 1)
-      .put("stays", [stay(1, 9, 10)])
-      .put("total_cents", 13_000)
-      .finish(),
-  ),
-  ("DELETE", "/bookings/1", ""),
-  ("DELETE", "/listings/1/stays/1", ""),
-]
-
 test "once a token has been ended, no write that was under way with it changes a row" {
   set_time_limit(5m)
-  (method, path, body) = each(every_write)
+  write = each(Write.all)
   with_server(() => {
     (sam, is_by_hand) = (add_sam_with_booking(), each(false, true))
     before = test_db.read_rows()
     (reply, when_ended) = race(
-      () => sam.call(method, path, body),
+      () => write.send(sam, night: 9, booking: () => 1),
       () => {
         if is_by_hand { end_every_token() } else { _ = issue_token(2) }
         test_db.read_rows()
@@ -1563,27 +1538,21 @@ test "a member can't fill the database by repeating an empty change under new ke
   })
 }
 
-type Write = add_listing | change_listing | change_calendar | book | cancel | call_off
+type MemberWrite = Write where not it.needs_staff
 
 // Sends the write under the key `n`, which is also the night in July that it's about.
-fn Write.send(self, host: TestClient, id: Int, n: Int) -> Reply {
-  (keyed, night) = (with_key(host, n), [stay(id, n, n + 1)])
-  match self {
-    :add_listing => post_listing(keyed, barn)
-    :change_listing => keyed.patch("/listings/{id}", `{}`)
-    :change_calendar => set_nights(keyed, id, n, n, `"is_closed": true`)
-    :book => book(keyed, night, 13_000)
-    :cancel => keyed.delete("/bookings/{book(host, night, 13_000).int_at("id")}")
-    :call_off => call_off(keyed, id, book(host, night, 13_000).int_at("id"))
-  }
+fn send_with_key(write: Write, client: TestClient, n: Int) -> Reply {
+  write.send(with_key(client, n), n, () => book(client, [stay(1, n, n + 1)], 13_000).int_at("id"))
 }
 
-test "any writes that a member sends at once keep only their day's keys" (writes: [Write; 5]) {
+test "any writes that a member sends at once keep only their day's keys" (
+  writes: [MemberWrite; 5],
+) {
   set_time_limit(5m)
   with_three_keys_a_day(() => {
     ann = add_member("ann")
-    id = add_listing(ann, attic)
-    statuses = tasks.map_index(5, i => writes[i].send(ann, id, i + 1).status())
+    _ = add_listing(ann, attic)
+    statuses = tasks.map_index(5, i => send_with_key(writes[i], ann, i + 1).status())
     expect statuses.count(status => status < 300) == 3
       and statuses.count(status => status == 429) == 2
     expect count_kept_replies() == 3
@@ -1594,14 +1563,14 @@ test "running out of keys stops only that member's writes that have one, and onl
   with_three_keys_a_day(() => {
     (ann, bo) = (add_member("ann"), add_member("bo"))
     id = add_listing(ann, attic)
-    expect [1, 2, 3, 4].map(n => Write.book.send(ann, id, n).status()) == [201, 201, 201, 429]
+    expect [1, 2, 3, 4].map(n => send_with_key(:book, ann, n).status()) == [201, 201, 201, 429]
     expect with_key(ann, 4).get("/bookings").int_at("items.size") == 3
     expect book(ann, [stay(id, 4, 5)], 13_000).status() == 201
-    expect Write.book.send(bo, id, 5).status() == 201
-    expect Write.book.send(anonymous(), id, 6).status() == 401
+    expect send_with_key(:book, bo, 5).status() == 201
+    expect send_with_key(:book, anonymous(), 6).status() == 401
 
     wait(25h)
-    expect Write.book.send(ann, id, 6).status() == 201
+    expect send_with_key(:book, ann, 6).status() == 201
     expect becomes_true(2h, () => count_kept_replies() == 1)
   })
 }
