@@ -17,10 +17,10 @@ import ./plain_service
 import ./rules/geo
 import ./scenes/places { Listing, attic, attic_place, barn, barn_place, cabin, lodge }
 import ./scenes/requests {
-  WantedStay, add_attic_and_barn, add_booked_attic, add_listing, add_member, admin, admin_token,
-  around_attic, book, book_attic_and_barn, call_off, early_july, is_canceled_by_host,
-  is_outside_area, issue_token, july, post_listing, offered, search, search_dates, set_nights, stay,
-  with_key, with_token,
+  WantedStay, add_attic_and_barn, add_booked_attic, add_listing, add_member, admin, around_attic,
+  book, book_attic_and_barn, call_off, early_july, is_canceled_by_host, is_outside_area,
+  issue_token, july, post_listing, offered, search, search_dates, set_nights, stay, with_key,
+  with_token,
 }
 import ./scenes/stored {
   copy_listing, count_bookings_and_stays, count_host_cancellations, database_accepts,
@@ -29,13 +29,7 @@ import ./scenes/stored {
 import ./scenes/timing { hold, race, race_both_ways }
 import ./scenes/writes { Write, new_staff }
 
-with scenarios
-
-// The test database accepts any client, so its password is empty.
-with Keys, KeyChecks =
-  FakeKeys.with_keys([("DATABASE_URL", "".bytes), ("ADMIN_TOKEN", admin_token.bytes)])
-
-fn with_server(scene: fn()) { test_db.run(main, database.Migrations.steps, scene) }
+with main
 
 // ## Accounts
 
@@ -69,7 +63,7 @@ test "a token that an older build stored for the admin stops working, and a memb
     insert into account (name, role) values ('ann', 'member');
     update account set token_hash = sha256(convert_to(repeat(id::text, 32), 'UTF8'))
     """
-  test_db.run(main, database.Migrations.steps[..3], inserts: [tokens], () => {
+  with_upgraded_server(:admin_has_stored_token, tokens, () => {
     expect with_token("admin", "1".repeat(32)).get("/listings").status() == 401
     expect with_token("ann", "2".repeat(32)).get("/listings").status() == 200
     expect write_directly(["update account set token_hash = sha256('new') where id = 1"])
@@ -370,10 +364,6 @@ const rows_before_places: Sql = """
   values (1, 1, '2027-03-31', '2027-04-06', 60000, 3000), (1, 2, '2027-04-06', '2027-04-10', 48000, 4000)
   """
 
-fn with_upgraded_server(scene: fn()) {
-  test_db.run(main, database.Migrations.steps[..13], inserts: [rows_before_places], scene)
-}
-
 fn old_member(id: Int) -> TestClient { with_token("member {id}", "{id}".repeat(32)) }
 
 fn stored_places() -> List<Text> {
@@ -384,7 +374,7 @@ fn stored_places() -> List<Text> {
 }
 
 test "an older booking takes its places at the first start, listed or not, and keeps them" {
-  with_upgraded_server(() => {
+  with_upgraded_server(:stays_have_no_places, rows_before_places, () => {
     (ann, cy) = (old_member(2), old_member(4))
     expected = expected_booking(loft_place)
     expect cy.get("/bookings/1").body == expected
@@ -398,7 +388,7 @@ test "an older booking takes its places at the first start, listed or not, and k
 }
 
 test "a stay that an older build saves gets its place, before the upgrade or after it" {
-  with_upgraded_server(() => {
+  with_upgraded_server(:stays_have_no_places, rows_before_places, () => {
     expect old_member(2).patch("/listings/1", `{"name": "Garret"}`).status() == 200
     expect database_accepts(10)
     expect stored_places()
@@ -509,7 +499,7 @@ test "a host who booked their own listing is answered by the route that they can
 }
 
 test "a host can cancel a booking that an older build saved" {
-  with_upgraded_server(() => {
+  with_upgraded_server(:stays_have_no_places, rows_before_places, () => {
     expect call_off(old_member(2), 1, 1).status() == 204
     expect is_canceled_by_host(old_member(4).get("/bookings/1"))
   })
@@ -685,7 +675,7 @@ test "a cancellation that an older build saved has only its id" {
     values ('ann', 'member', sha256(convert_to(repeat('2', 32), 'UTF8')));
     insert into host_cancellation values (7, 2)
     """
-  test_db.run(main, database.Migrations.steps[..19], inserts: [rows], () => {
+  with_upgraded_server(:cancellations_have_only_ids, rows, () => {
     expect old_member(2).get("/cancellations").body == `{"items":[{"id":7}]}`
     expect is_canceled_by_host(old_member(2).get("/bookings/7"))
   })
@@ -1522,15 +1512,13 @@ test "a search that runs out of time after it gets its turn is told that the ser
   })
 }
 
-fn with_three_keys_a_day(scene: fn()) {
-  test_db.run(main, database.Migrations.steps, settings: ["KEYS_PER_DAY=3"], scene)
-}
+const three_keys_a_day: Str = "KEYS_PER_DAY=3"
 
 // The library keeps each key there, with its reply.
 fn count_kept_replies() -> Int { test_db.rows("select key from acted_once").size }
 
 test "a member can't fill the database by repeating an empty change under new keys" {
-  with_three_keys_a_day(() => {
+  with_settings([three_keys_a_day], () => {
     ann = add_member("ann")
     id = add_listing(ann, attic)
     for key in 0..10 { _ = with_key(ann, key).patch("/listings/{id}", `{}`) }
@@ -1549,7 +1537,7 @@ test "any writes that a member sends at once keep only their day's keys" (
   writes: [MemberWrite; 5],
 ) {
   set_time_limit(5m)
-  with_three_keys_a_day(() => {
+  with_settings([three_keys_a_day], () => {
     ann = add_member("ann")
     _ = add_listing(ann, attic)
     statuses = tasks.map_index(5, i => send_with_key(writes[i], ann, i + 1).status())
@@ -1560,7 +1548,7 @@ test "any writes that a member sends at once keep only their day's keys" (
 }
 
 test "running out of keys stops only that member's writes that have one, and only for a day" {
-  with_three_keys_a_day(() => {
+  with_settings([three_keys_a_day], () => {
     (ann, bo) = (add_member("ann"), add_member("bo"))
     id = add_listing(ann, attic)
     expect [1, 2, 3, 4].map(n => send_with_key(:book, ann, n).status()) == [201, 201, 201, 429]
