@@ -15,19 +15,19 @@ import server/two_worlds
 import ./comparison
 import ./plain_service
 import ./rules/geo
-import ./scenes/places { Listing, attic, attic_place, barn, barn_place, cabin, lodge }
-import ./scenes/requests {
+import ./scenes/helpers/places { Listing, attic, attic_place, barn, barn_place, cabin, lodge }
+import ./scenes/helpers/requests {
   WantedStay, add_attic_and_barn, add_booked_attic, add_listing, add_member, admin, around_attic,
   book, book_attic_and_barn, call_off, early_july, is_canceled_by_host, is_outside_area,
   issue_token, july, post_listing, offered, search, search_dates, set_nights, stay, with_key,
   with_token,
 }
-import ./scenes/stored {
+import ./scenes/helpers/stored {
   copy_listing, count_bookings_and_stays, count_host_cancellations, database_accepts,
   write_directly,
 }
-import ./scenes/timing { hold, race, race_both_ways }
-import ./scenes/writes { Write, new_staff }
+import ./scenes/helpers/timing { hold, race, race_both_ways }
+import ./scenes/helpers/writes { Write, new_staff }
 
 with main
 

@@ -1,7 +1,7 @@
 // The clients, places and requests that the scenes share.
 import json
 import server/scenarios { Reply, TestClient, as_user }
-import ../main { admin_token }
+import /src/main { admin_token }
 import ./places { Listing, attic, barn }
 
 // ## Accounts
