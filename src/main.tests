@@ -1,14 +1,12 @@
 // These tests run the real server beside an empty database, on a simulated network and clock.
 import format
 import json
-import keys { FakeKeys }
 import sql
 import tasks
 import server/access_test { Customer }
-import server/db { Schema }
 import server/request_search
 import server/scenarios {
-  Reply, TestClient, anonymous, as_user, becomes_true, day, kill, move_clock, set_peer, start, wait,
+  Reply, TestClient, anonymous, becomes_true, day, kill, move_clock, set_peer, start, wait,
 }
 import server/test_db
 import server/two_worlds
@@ -18,159 +16,17 @@ import ./rules/geo
 import ./scenes/helpers/places { Listing, attic, attic_place, barn, barn_place, cabin, lodge }
 import ./scenes/helpers/requests {
   WantedStay, add_attic_and_barn, add_booked_attic, add_listing, add_member, admin, around_attic,
-  book, book_attic_and_barn, call_off, early_july, is_canceled_by_host, is_outside_area,
-  issue_token, july, post_listing, offered, search, search_dates, set_nights, stay, with_key,
-  with_token,
+  book, book_attic_and_barn, call_off, early_july, expected_booking, is_canceled_by_host,
+  is_outside_area, july, offered, post_listing, search, search_dates, set_nights, stay, with_key,
 }
 import ./scenes/helpers/stored {
   copy_listing, count_bookings_and_stays, count_host_cancellations, database_accepts,
   write_directly,
 }
-import ./scenes/helpers/timing { hold, race, race_both_ways }
-import ./scenes/helpers/writes { Write, new_staff }
+import ./scenes/helpers/timing { race, race_both_ways }
+import ./scenes/helpers/writes { Write }
 
 with main
-
-// ## Accounts
-
-test "only staff hand out tokens, and a new token ends the last one" {
-  with_server(() => {
-    ann = add_member("ann")
-    expect post_listing(ann, attic).status() == 201
-    expect post_listing(anonymous(), attic).status() == 401
-    expect ann.post("/accounts/2/token", "").status() == 403
-    expect admin().post("/accounts/2/token", "").status() == 201
-    expect post_listing(ann, attic).status() == 401
-  })
-}
-
-// Another would go on working after ADMIN_TOKEN was changed.
-test "nobody can issue the admin a token beside ADMIN_TOKEN" {
-  with_server(() => {
-    sam = add_member("sam", role: "staff")
-    for staff in [admin(), sam] {
-      reply = staff.post("/accounts/1/token", "")
-      expect reply.status() == 409 and reply.text_at("code") == "is_admin"
-    }
-
-    expect sam.post("/accounts/2/token", "").status() == 201
-    expect sam.get("/listings").status() == 401 and admin().get("/listings").status() == 200
-  })
-}
-
-test "a token that an older build stored for the admin stops working, and a member's is kept" {
-  tokens: Sql = """
-    insert into account (name, role) values ('ann', 'member');
-    update account set token_hash = sha256(convert_to(repeat(id::text, 32), 'UTF8'))
-    """
-  with_upgraded_server(:admin_has_stored_token, tokens, () => {
-    expect with_token("admin", "1".repeat(32)).get("/listings").status() == 401
-    expect with_token("ann", "2".repeat(32)).get("/listings").status() == 200
-    expect write_directly(["update account set token_hash = sha256('new') where id = 1"])
-      == "it broke the rule admin_has_no_stored_token"
-  })
-}
-
-// ## Listings
-
-test "a new listing takes arrivals on any day, unless its host says otherwise" {
-  with_server(() => {
-    ann = add_member("ann")
-    plain = post_listing(ann, attic)
-    expect plain.int_at("arrival_days.size") == 7 and plain.int_at("min_nights") == 1
-    weekly = post_listing(ann, Listing { ..barn, arrival_days: ["saturday"] })
-    expect weekly.json_at("arrival_days") == `["saturday"]`
-  })
-}
-
-test "a listing with a value out of range is refused" {
-  with_server(() => {
-    ann = add_member("ann")
-    for listing in [
-      Listing { ..attic, name: "" },
-      Listing { ..attic, latitude: 90.5 },
-      Listing { ..attic, min_nights: 0 },
-      Listing { ..attic, cleaning_days: -1 },
-      Listing { ..attic, arrival_days: ["someday"] },
-      Listing { ..attic, amenities: ["WiFi"] },
-      Listing { ..attic, nightly_cents: 0 },
-    ] {
-      expect post_listing(ann, listing).status() == 400
-    }
-  })
-}
-
-test "only its host changes a listing, and what a change leaves out is kept" {
-  with_server(() => {
-    (ann, bo) = (add_member("ann"), add_member("bo"))
-    id = add_listing(ann, Listing { ..attic, min_nights: 3 })
-    expect bo.patch("/listings/{id}", `{"nightly_cents": 1}`).status() == 404
-    expect ann.patch("/listings/{id}", `{"min_nights": 0}`).status() == 400
-    expect ann.patch("/listings/{id}", `{"arrival_days": ["friday"]}`).status() == 200
-
-    seen = bo.get("/listings/{id}")
-    expect seen.json_at("arrival_days") == `["friday"]`
-    expect seen.int_at("min_nights") == 3 and seen.int_at("nightly_cents") == 10_000
-    expect ann.get("/listings").int_at("items.size") == 1
-    expect bo.get("/listings").int_at("items.size") == 0
-  })
-}
-
-test "an unlisted listing is seen only by its host" {
-  with_server(() => {
-    (ann, bo) = (add_member("ann"), add_member("bo"))
-    id = add_listing(ann, Listing { ..attic, is_listed: false })
-    expect ann.get("/listings/{id}").status() == 200 and bo.get("/listings/{id}").status() == 404
-  })
-}
-
-// ## Calendars
-
-test "a night's own terms replace the usual ones, until they're set to null" {
-  with_server(() => {
-    (ann, bo) = (add_member("ann"), add_member("bo"))
-    id = add_listing(ann, Listing { ..attic, arrival_days: ["thursday"] })
-    high_season = `"nightly_cents": 15000, "min_nights": 7, "arrival_days": ["saturday"]`
-    expect set_nights(ann, id, 2, 4, high_season).status() == 204
-    expect early_july(bo, id, "nightly_cents") == "10000 15000 15000 15000 10000"
-    expect early_july(bo, id, "takes_arrivals") == "true false true false false"
-
-    expect set_nights(ann, id, 3, 5, `"nightly_cents": null, "arrival_days": null`).status() == 204
-    expect early_july(bo, id, "nightly_cents") == "10000 15000 10000 10000 10000"
-    expect early_july(bo, id, "takes_arrivals") == "true false false false false"
-    expect early_july(bo, id, "min_nights") == "1 7 7 7 1"
-  })
-}
-
-test "a new price doesn't reopen a closed night, and nor can another member" {
-  with_server(() => {
-    (ann, bo) = (add_member("ann"), add_member("bo"))
-    id = add_listing(ann, attic)
-    expect set_nights(ann, id, 2, 3, `"is_closed": true`).status() == 204
-    expect set_nights(ann, id, 1, 5, `"nightly_cents": 500`).status() == 204
-    expect set_nights(bo, id, 1, 5, `"is_closed": false`).status() == 404
-    expect early_july(bo, id, "is_closed") == "false true true false false"
-    expect set_nights(ann, id, 3, 3, `"is_closed": false`).status() == 204
-    expect early_july(bo, id, "is_closed") == "false true false false false"
-  })
-}
-
-test "a calendar runs from today for three years" {
-  with_server(() => {
-    ann = add_member("ann")
-    path = "/listings/{add_listing(ann, attic)}/calendar"
-    expect ann.get("{path}?first_night=2027-03-01&last_night=2030-02-27").int_at("nights.size")
-      == 1095
-    for (first, last, code) in [
-      ("2027-02-28", "2027-03-02", "not_on_sale"),
-      ("2027-03-01", "2030-02-28", "not_on_sale"),
-      ("9999-12-31", "9999-12-31", "not_on_sale"),
-      ("2027-03-03", "2027-03-02", "bad_dates"),
-    ] {
-      expect ann.get("{path}?first_night={first}&last_night={last}").text_at("code") == code
-    }
-  })
-}
 
 // ## Bookings
 
@@ -280,23 +136,7 @@ test "a booking outlasts a restart and its host's changes, and is final after it
 
 // ## The places on a booking
 
-const loft_place: Str =
-  `{"name":"Loft","latitude":43,"longitude":5,"max_guests":2,"amenities":["wifi","crib"]}`
-
 const shed_place: Str = `{"name":"Shed","latitude":48,"longitude":5,"max_guests":1,"amenities":[]}`
-
-// The reply to `book_attic_and_barn`, if listing 1 is this place.
-fn expected_booking(first_place: Str) -> Text {
-  [
-    `{"id":1,"guests":2,"check_in":"2027-03-31","check_out":"2027-04-10","total_cents":115000,`,
-    `"stays":[{"listing_id":1,"place":`,
-    first_place,
-    `,"check_in":"2027-03-31","check_out":"2027-04-06","nights_cents":60000,"cleaning_fee_cents":3000}`,
-    `,{"listing_id":2,"place":`,
-    barn_place,
-    `,"check_in":"2027-04-06","check_out":"2027-04-10","nights_cents":48000,"cleaning_fee_cents":4000}]}`,
-  ].join("")
-}
 
 test "a booking keeps the places that were booked, whatever their hosts do" {
   with_server(() => {
@@ -341,58 +181,6 @@ test "a host's list of stays has no places" {
     expect ann.get("/listings/1/stays").json_at("items")
       == `[{"booking_id":1,"check_in":"2027-03-31","check_out":"2027-04-06",`
         + `"nights_cents":60000,"cleaning_fee_cents":3000}]`
-  })
-}
-
-// The rows that the build before places left, once Attic was booked, unlisted and renamed Loft.
-// Accounts 2 to 4 are Attic's host, Barn's host and the traveler.
-const rows_before_places: Sql = """
-  insert into account (name, role) values ('ann', 'member'), ('bo', 'member'), ('cy', 'member');
-  update account set token_hash = sha256(convert_to(repeat(id::text, 32), 'UTF8')) where id > 1;
-  insert into listing (
-    host_id, name, latitude, longitude, x, y, z, max_guests, amenities,
-    nightly_cents, cleaning_fee_cents, min_nights, arrival_days, cleaning_days, is_listed)
-  values
-    (2, 'Loft', 43, 5, 4641724, 406098, 4345012, 2, array['wifi', 'crib'],
-      10000, 3000, 1, array['wednesday'], 0, false),
-    (3, 'Barn', 43.02, 5, 4640213, 405966, 4346638, 4, array['wifi'],
-      12000, 4000, 1, array['tuesday'], 0, true);
-  with added as (
-    insert into booking (traveler_id, guests, check_in, check_out, total_cents)
-    values (4, 2, '2027-03-31', '2027-04-10', 115000))
-  insert into stay
-  values (1, 1, '2027-03-31', '2027-04-06', 60000, 3000), (1, 2, '2027-04-06', '2027-04-10', 48000, 4000)
-  """
-
-fn old_member(id: Int) -> TestClient { with_token("member {id}", "{id}".repeat(32)) }
-
-fn stored_places() -> List<Text> {
-  test_db.rows("""
-    select concat_ws(' ', name, latitude, longitude, max_guests, amenities) from stay order by check_in
-    """)
-    .filter_map(row => row[0])
-}
-
-test "an older booking takes its places at the first start, listed or not, and keeps them" {
-  with_upgraded_server(:stays_have_no_places, rows_before_places, () => {
-    (ann, cy) = (old_member(2), old_member(4))
-    expected = expected_booking(loft_place)
-    expect cy.get("/bookings/1").body == expected
-
-    expect ann.patch("/listings/1", `{"name": "Garret"}`).status() == 200
-    kill()
-    start([])
-    expect cy.get("/bookings/1").body == expected
-    expect cy.delete("/bookings/1").status() == 204 and count_bookings_and_stays() == (0, 0)
-  })
-}
-
-test "a stay that an older build saves gets its place, before the upgrade or after it" {
-  with_upgraded_server(:stays_have_no_places, rows_before_places, () => {
-    expect old_member(2).patch("/listings/1", `{"name": "Garret"}`).status() == 200
-    expect database_accepts(10)
-    expect stored_places()
-      == [`Loft 43 5 2 {wifi,crib}`, `Barn 43.02 5 4 {wifi}`, `Garret 43 5 2 {wifi,crib}`]
   })
 }
 
@@ -495,13 +283,6 @@ test "a host who booked their own listing is answered by the route that they can
 
     expect call_off(ann, id, 1).status() == 204 and ann.delete("/bookings/2").status() == 204
     expect is_canceled_by_host(ann.get("/bookings/1")) and ann.get("/bookings/2").status() == 404
-  })
-}
-
-test "a host can cancel a booking that an older build saved" {
-  with_upgraded_server(:stays_have_no_places, rows_before_places, () => {
-    expect call_off(old_member(2), 1, 1).status() == 204
-    expect is_canceled_by_host(old_member(4).get("/bookings/1"))
   })
 }
 
@@ -666,18 +447,6 @@ test "a cancellation has its places in the trip's order, whatever their names" {
     expect book(ann, [stay(earlier, 1, 3), stay(later, 3, 5)], 46_000).status() == 201
     expect call_off(ann, later, 1).status() == 204
     expect ann.get("/cancellations").json_at("items.0.places") == json.encode([first, second])
-  })
-}
-
-test "a cancellation that an older build saved has only its id" {
-  rows: Sql = """
-    insert into account (name, role, token_hash)
-    values ('ann', 'member', sha256(convert_to(repeat('2', 32), 'UTF8')));
-    insert into host_cancellation values (7, 2)
-    """
-  with_upgraded_server(:cancellations_have_only_ids, rows, () => {
-    expect old_member(2).get("/cancellations").body == `{"items":[{"id":7}]}`
-    expect is_canceled_by_host(old_member(2).get("/bookings/7"))
   })
 }
 
@@ -1262,115 +1031,6 @@ test "a booking that races a change which still suits it has all of that change 
       `{"name":"Byre","latitude":43.01,"longitude":5.01,"max_guests":3,"amenities":["pool","wifi"]}`
     place = book_while_barn_changes(changed).json_at("stays.1.place")
     expect place == barn_place or place == changed
-  })
-}
-
-// ## Tokens that end during a request
-
-// This is README.md's advice for a leak.
-fn end_every_token() {
-  expect write_directly(["update account set token_hash = null"]) == "saved"
-}
-
-test "a staff token that's ended while its request is held issues no token and adds no account" {
-  with_server(() => {
-    sam = add_member("sam", role: "staff")
-    (path, body) = each(("/accounts/2/token", `{}`), ("/accounts", new_staff))
-    if each(true, false) {
-      var renewed = anonymous()
-      expect hold(sam, "POST", path, body, () => renewed = issue_token(2)).status() == 401
-      expect hold(renewed, "POST", "/accounts/2/token", `{}`, () => {}).status() == 201
-    } else {
-      expect hold(sam, "POST", path, body, end_every_token).status() == 401
-      expect test_db.rows("select id from account where token_hash is not null").is_empty()
-    }
-
-    expect test_db.rows("select id from account").size == 2
-  })
-}
-
-test "a member's token that's replaced while its request is held changes nothing and sees nothing" {
-  with_server(() => {
-    (ann, bo) = add_booked_attic()
-    (member, id, method, path, body) = each(
-      (bo, 3, "DELETE", "/bookings/1", `{}`),
-      (bo, 3, "GET", "/bookings", `{}`),
-      (ann, 2, "DELETE", "/listings/1/stays/1", `{}`),
-      (ann, 2, "PATCH", "/listings/1", `{"nightly_cents": 1}`),
-    )
-    reply = hold(each(member, with_key(member, 1)), method, path, body, () => _ = issue_token(id))
-    expect reply.status() == 401 and reply.body == member.get("/bookings").body
-    expect count_bookings_and_stays() == (1, 1)
-    expect admin().get("/listings/1").int_at("nightly_cents") == 10_000
-  })
-}
-
-// Sam is staff, as account 2, hosts Attic, as listing 1, and has booking 1 there.
-fn add_sam_with_booking() -> TestClient {
-  sam = add_member("sam", role: "staff")
-  expect book(sam, [stay(add_listing(sam, attic), 1, 5)], 43_000).int_at("id") == 1
-  sam
-}
-
-test "once a token has been ended, no write that was under way with it changes a row" {
-  set_time_limit(5m)
-  write = each(Write.all)
-  with_server(() => {
-    (sam, is_by_hand) = (add_sam_with_booking(), each(false, true))
-    before = test_db.read_rows()
-    (reply, when_ended) = race(
-      () => write.send(sam, night: 9, booking: () => 1),
-      () => {
-        if is_by_hand { end_every_token() } else { _ = issue_token(2) }
-        test_db.read_rows()
-      },
-    )
-
-    expect test_db.read_rows() == when_ended
-    if reply.status() >= 300 {
-      // Only Sam's account has changed.
-      expect reply.status() == 401 and when_ended.size == before.size
-      expect when_ended.count(row => not before.has(row)) == 1
-    }
-  })
-}
-
-test "once a token has been ended, no read that was under way with it shows anything newer" {
-  set_time_limit(5m)
-  nights: Text = "/listings/1/calendar?first_night={july(1)}&last_night={july(5)}"
-  path = each(
-    "/bookings",
-    "/bookings/1",
-    "/cancellations",
-    "/listings",
-    "/listings/1",
-    "/listings/1/stays",
-    nights,
-  )
-  with_server(() => {
-    sam = add_sam_with_booking()
-    before = sam.get(path)
-    (reply, _) = race(
-      () => sam.get(path),
-      () => {
-        expect write_directly([
-          "update account set token_hash = null",
-          "update listing set name = 'Loft'",
-          "delete from booking",
-          "insert into host_cancellation values (1, 2)",
-        ]) == "saved"
-      },
-    )
-
-    expect reply.status() == 401 or reply.body == before.body
-  })
-}
-
-// The library admits its caller first, in a transaction that can't take a lock.
-test "a body that's too large gets 413" {
-  with_server(() => {
-    sam = add_member("sam", role: "staff")
-    expect sam.post(each("/listings", "/accounts"), " ".repeat(65_537)).status() == 413
   })
 }
 

@@ -2,7 +2,7 @@
 import json
 import server/scenarios { Reply, TestClient, as_user }
 import /src/main { admin_token }
-import ./places { Listing, attic, barn }
+import ./places { Listing, attic, barn, barn_place }
 
 // ## Accounts
 
@@ -96,6 +96,19 @@ pub fn book_attic_and_barn(traveler: TestClient) -> Reply {
   first = WantedStay { listing_id: 1, check_in: "2027-03-31", check_out: "2027-04-06" }
   second = WantedStay { listing_id: 2, check_in: "2027-04-06", check_out: "2027-04-10" }
   book(traveler, [first, second], 115_000)
+}
+
+// The reply to `book_attic_and_barn`, if listing 1 is this place.
+pub fn expected_booking(first_place: Str) -> Text {
+  [
+    `{"id":1,"guests":2,"check_in":"2027-03-31","check_out":"2027-04-10","total_cents":115000,`,
+    `"stays":[{"listing_id":1,"place":`,
+    first_place,
+    `,"check_in":"2027-03-31","check_out":"2027-04-06","nights_cents":60000,"cleaning_fee_cents":3000}`,
+    `,{"listing_id":2,"place":`,
+    barn_place,
+    `,"check_in":"2027-04-06","check_out":"2027-04-10","nights_cents":48000,"cleaning_fee_cents":4000}]}`,
+  ].join("")
 }
 
 // Adds Attic as listing 1, and July 1 to 5 there as booking 1. Returns the host and the traveler.
