@@ -1,6 +1,7 @@
 // Starts the real server beside its own database, on a simulated network and clock. A file of
 // scenes gets those by saying `with main`.
 import keys { FakeKeys }
+import sql
 import server/db { Schema }
 import server/scenarios
 import server/test_db
