@@ -1,6 +1,8 @@
 // Tests of the whole server at once. scenes/ has those of each feature.
 import server/access_test { Customer }
 import server/request_search
+import server/scenarios { anonymous, checkpoint, start }
+import server/test_db
 import ./comparison
 import ./scenes/helpers/places { Listing, attic }
 import ./scenes/helpers/requests {
@@ -8,6 +10,23 @@ import ./scenes/helpers/requests {
 }
 
 with main
+
+// ## Starting
+
+test "the server doesn't start unless ADMIN_TOKEN has 16 bytes" {
+  Keys.known.retain((name, _) => name != "ADMIN_TOKEN")
+  if each(false, true) { Keys.put("ADMIN_TOKEN", "a".repeat(15)) }
+  test_db.run(main, database.Migrations.steps, autostart: false, () => {
+    since = checkpoint()
+    start([])
+    expect since.exit_codes() == [2] and since.was_logged("ADMIN_TOKEN")
+  })
+}
+
+test "with 16 bytes it starts, and its health can be checked without a token" {
+  Keys.put("ADMIN_TOKEN", "a".repeat(16))
+  with_server(() => { expect anonymous().get("/healthz").status() == 200 })
+}
 
 // ## Against a plain service
 

@@ -117,6 +117,27 @@ test "a booking outlasts a restart and its host's changes, and is final after it
   })
 }
 
+test "cleaning may fall on closed nights" {
+  with_server(() => {
+    (ann, bo) = (add_member("ann"), add_member("bo"))
+    id = add_listing(ann, Listing { ..attic, cleaning_days: 2 })
+    expect set_nights(ann, id, 5, 6, `"is_closed": true`).status() == 204
+    expect book(bo, [stay(id, 1, 5)], 43_000).status() == 201
+    expect book(bo, [stay(id, 7, 11)], 43_000).status() == 201
+  })
+}
+
+test "the halves of a split stay may have 90 nights in all" {
+  with_server(() => {
+    (ann, _) = add_attic_and_barn()
+    first = WantedStay { listing_id: 1, check_in: "2027-07-01", check_out: "2027-08-15" }
+    second = WantedStay { listing_id: 2, check_in: "2027-08-15", check_out: "2027-09-29" }
+    refused = book(ann, [first, WantedStay { ..second, check_out: "2027-09-30" }], 1_009_000)
+    expect refused.status() == 400 and refused.text_at("code") == "too_long"
+    expect book(ann, [first, second], 997_000).status() == 201
+  })
+}
+
 // ## The places on a booking
 
 const shed_place: Str = `{"name":"Shed","latitude":48,"longitude":5,"max_guests":1,"amenities":[]}`

@@ -217,6 +217,29 @@ test "a booking that a host canceled is listed for its traveler alone, with its 
   })
 }
 
+test "a host who cancels while paging through their stays misses none" {
+  with_server(() => {
+    (ann, bo) = add_attic_and_barn()
+    for check_in in [21, 1, 11] {
+      expect book(bo, [stay(1, check_in, check_in + 4)], 43_000).status() == 201
+    }
+
+    first = ann.get("/listings/1/stays?limit=2")
+    expect first.int_at("items.size") == 2
+    expect first.int_at("items.0.booking_id") == 2 and first.int_at("items.1.booking_id") == 3
+
+    expect call_off(ann, 1, 3).status() == 204
+    second = ann.get("/listings/1/stays?limit=2&after={first.text_at("next")}")
+    expect second.int_at("items.size") == 1 and second.int_at("items.0.booking_id") == 1
+    expect not second.body.contains(`"next"`)
+
+    expect call_off(ann, 1, 1).status() == 204
+    canceled = bo.get("/cancellations")
+    expect canceled.int_at("items.size") == 2
+    expect canceled.int_at("items.0.id") == 1 and canceled.int_at("items.1.id") == 3
+  })
+}
+
 test "a cancellation has its places in the trip's order, whatever their names" {
   with_server(() => {
     ann = add_member("ann")
