@@ -19,6 +19,8 @@ import ./rules/calendar { Day, Span }
 import ./rules/quotes { Leg, Place, Quote }
 import ./rules/units { Amenities }
 
+part bookings/for_hosts, bookings/for_travelers
+
 pub fn add_routes(edit router: http.Router<access.Token>) {
   router.change("POST /bookings", book)
   router.query("GET /bookings", list_bookings)
@@ -61,6 +63,24 @@ data Stay is Json, Row {
 Stay is row_ids.Searchable { skip place }
 
 data BookingView is Json { booking: format.Flat<Booking>, stays: List<Stay> }
+
+fn Booking.check_not_begun(self, today: Day) {
+  if @check_in.day_number() < today {
+    fail error.conflict("A trip can't be canceled after its check-in day.", code: "has_begun")
+  }
+}
+
+// One that an older build saved has only its id.
+data HostCancellation is Json {
+  id: Id<Bookings>,
+  check_in: Date?,
+  check_out: Date?,
+  places: List<Text>?,
+}
+
+HostCancellation is Row { id as "booking_id" }
+
+type Paging = owned.Wanted<100>
 
 // ## Booking
 
@@ -272,119 +292,4 @@ fn insert_stay(edit tx: Tx, traveler: Member, id: Id<Bookings>, stay: Stay) -> S
     on conflict do nothing returning *
     """)
     else fail orders.calendar_error(stay.listing_id, :booked)
-}
-
-// ## Looking and canceling
-
-type Paging = owned.Wanted<100>
-
-fn list_bookings(traveler: Member, edit tx: Tx, paging: Paging) -> Page<BookingView> {
-  page = tx.page<Booking>(access.own_bookings(traveler), "id", paging.page())
-  Page { items: with_stays(edit tx, traveler, page.items), next: page.next }
-}
-
-fn show_booking(traveler: Member, edit tx: Tx, id: Id<Bookings>) -> BookingView {
-  booking = find_own_booking(edit tx, traveler, id)
-  with_stays(edit tx, traveler, [booking])[0]
-}
-
-// Fails with 410 if it was theirs until a host canceled it, and with 404 for any other id.
-fn find_own_booking(edit tx: Tx, traveler: Member, id: Id<Bookings>) -> Booking {
-  if tx.find<Booking>(access.own_bookings(traveler), id) is some(booking) { return booking }
-
-  _ = error.found(
-    tx.one<Int>(
-      "select booking_id from {access.cancellations_for(traveler)} where booking_id = {id}"
-    )
-  )
-  fail error.new(410, "A host canceled this booking.", code: "canceled_by_host")
-}
-
-data StayRow is Row { booking_id: Id<Bookings>, stay: Stay }
-
-fn with_stays(edit tx: Tx, traveler: Member, bookings: [Booking]) -> List<BookingView> {
-  rows = tx.all<StayRow>("""
-    select * from {access.own_stays(traveler)}
-    where booking_id = any({bookings.map(booking => booking.id)}) order by check_in
-    """)
-  bookings.map(booking => BookingView {
-    booking: format.Flat(booking),
-    stays: rows.filter(found => found.booking_id == booking.id).map(found => found.stay),
-  })
-}
-
-// Deleting a booking deletes its stays, so both halves go together.
-fn cancel(traveler: Member, edit tx: Tx, id: Id<Bookings>) {
-  booking = find_own_booking(edit tx, traveler, id)
-  booking.check_not_begun(dates.today())
-  tx.delete(access.own_bookings(traveler), booking)
-}
-
-// This cancels the whole of a split stay, even if its other half has another host.
-fn cancel_as_host(host: Member, edit tx: Tx, id: Int, booking_id: Id<Bookings>) {
-  // It only writes to the rows that were looked up for this host, listing and booking.
-  claim before call_off(_, written, _, _) {
-    any access.hosted_rows(_, caller, listing, wanted) returned some(hosted) {
-      caller.id == host.id and listing == id and wanted == booking_id and identical(written, hosted)
-    }
-  }
-
-  // A traveler is never turned out once their check-in day is over.
-  claim before call_off(_, _, canceled, _) {
-    any dates.today() returned today { today <= canceled.check_in.day_number() }
-  }
-
-  // A refusal writes nothing.
-  claim call_off.calls.size == if succeeds { 1 } else { 0 }
-  claim never uses Db.write except [call_off]
-
-  rows = error.found(access.hosted_rows(edit tx, host, id, booking_id))
-  booking = error.found(tx.find<Booking>(rows.booking, booking_id))
-  booking.check_not_begun(dates.today())
-  places = tx.all<Text>("select name from {rows.stays} order by check_in")
-  call_off(edit tx, rows, booking, places)
-}
-
-// One that an older build saved has only its id.
-data HostCancellation is Json {
-  id: Id<Bookings>,
-  check_in: Date?,
-  check_out: Date?,
-  places: List<Text>?,
-}
-
-HostCancellation is Row { id as "booking_id" }
-
-fn call_off(edit tx: Tx, rows: access.HostedRows, booking: Booking, places: List<Text>) {
-  Booking { id, check_in, check_out, .. } = booking
-  tx.delete(rows.booking, booking)
-  tx.insert(rows.cancellation, HostCancellation { id, check_in, check_out, places })
-}
-
-fn list_cancellations(traveler: Member, edit tx: Tx, paging: Paging) -> Page<HostCancellation> {
-  tx.page<HostCancellation>(access.cancellations_for(traveler), "booking_id", paging.page())
-}
-
-fn Booking.check_not_begun(self, today: Day) {
-  if @check_in.day_number() < today {
-    fail error.conflict("A trip can't be canceled after its check-in day.", code: "has_begun")
-  }
-}
-
-// A host sees only the half of a split stay that's at their own listing.
-data HostedStay is Json, Row {
-  booking_id: Int,
-  check_in: Date,
-  check_out: Date,
-  nights_cents: Int,
-  cleaning_fee_cents: Int,
-}
-
-fn list_hosted_stays(host: Member, edit tx: Tx, id: Int, paging: Paging) -> Page<HostedStay> {
-  _ = error.found(tx.one<Int>("select id from {access.own_listings(host)} where id = {id}"))
-  tx.page<HostedStay>(
-    access.stays_hosted_by(host).where("listing_id = {id}"),
-    "check_out, booking_id",
-    paging.page(),
-  )
 }
