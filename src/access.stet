@@ -213,7 +213,7 @@ HostCancellations is tables.OfMember {
   member_column = "traveler_id"
 }
 
-pub fn cancellations_for(traveler: Member) -> sql.Rows<HostCancellations> {
+pub fn host_cancellations_for(traveler: Member) -> sql.Rows<HostCancellations> {
   HostCancellations.readable(traveler.by.owner())
 }
 

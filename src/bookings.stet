@@ -25,10 +25,10 @@ pub fn add_routes(edit router: http.Router<access.Token>) {
   router.change("POST /bookings", book)
   router.query("GET /bookings", list_bookings)
   router.query("GET /bookings/:id", show_booking)
-  router.change("DELETE /bookings/:id", cancel)
-  router.query("GET /cancellations", list_cancellations)
+  router.change("DELETE /bookings/:id", traveler_cancel)
+  router.query("GET /cancellations", list_host_cancellations)
   router.query("GET /listings/:id/stays", list_hosted_stays)
-  router.change("DELETE /listings/:id/stays/:booking_id", cancel_as_host)
+  router.change("DELETE /listings/:id/stays/:booking_id", host_cancel)
 }
 
 data Booking is Json, Row {

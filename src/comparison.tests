@@ -94,7 +94,7 @@ fn Comparison.step(edit self) {
     2..=3 => @change_listing()
     4..=7 => @change_calendar()
     8..=12 => @book(@draw_order())
-    13..=14 => @call_off()
+    13..=14 => @host_cancel()
     else => @search()
   }
 }
@@ -193,13 +193,13 @@ fn Comparison.cancel(edit self) {
 }
 
 // This sometimes names another booking, which may be elsewhere or canceled already.
-fn Comparison.call_off(edit self) {
+fn Comparison.host_cancel(edit self) {
   booking = @rng.choice(@plain.bookings) else return
   listing_id = pick(edit @rng, booking.stays).listing_id
   id = if @rng.chance(0.3) { pick(edit @rng, @ever_booked) } else { booking.id }
   status = @host.delete("/listings/{listing_id}/stays/{id}").status()
-  expect status == @plain.call_off(listing_id, id)
-  @seen.add("call_off_{status}")
+  expect status == @plain.host_cancel(listing_id, id)
+  @seen.add("host_cancel_{status}")
 }
 
 // ## Drawing values

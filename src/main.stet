@@ -23,8 +23,8 @@ claim never uses Db.write except [
   accounts.add_account,
   accounts.replace_token,
   bookings.book,
-  bookings.cancel,
-  bookings.cancel_as_host,
+  bookings.host_cancel,
+  bookings.traveler_cancel,
   calendars.change_calendar,
   listings.add_listing,
   listings.change_listing,

@@ -6,7 +6,7 @@ import server/test_db
 import ./comparison
 import ./scenes/helpers/places { Listing, attic }
 import ./scenes/helpers/requests {
-  add_listing, add_member, book, call_off, july, search, set_nights, stay,
+  add_listing, add_member, book, host_cancel, july, search, set_nights, stay,
 }
 
 with main
@@ -44,7 +44,7 @@ test "a long comparison meets every kind of offer, and of answer to a booking" {
     expected = """
       exact shifted split shifted_split accepted_1 accepted_2 not_on_sale not_found unsuitable booked
       cleaning closed no_arrival too_short not_consecutive same_listing too_far price_changed
-      outside_area call_off_204 call_off_404
+      outside_area host_cancel_204 host_cancel_404
       """
     for outcome in expected.words() { expect seen.has(outcome) }
   })
@@ -63,7 +63,7 @@ fn set_up_member(name: Str) -> Customer {
   _ = book(member, [stay(ids[0], 7, 9)], 23_000)
   _ = search(member, 10, 12)
   for _ in 0..2 {
-    _ = call_off(member, ids[1], book(member, [stay(ids[1], 7, 9)], 23_000).int_at("id"))
+    _ = host_cancel(member, ids[1], book(member, [stay(ids[1], 7, 9)], 23_000).int_at("id"))
   }
 
   for path in ["/listings", "/bookings", "/cancellations", "/listings/{ids[0]}/stays"] {

@@ -234,7 +234,7 @@ pub fn Service.cancel(edit self, id: Int) -> Int {
   204
 }
 
-pub fn Service.call_off(edit self, listing_id: Int, id: Int) -> Int {
+pub fn Service.host_cancel(edit self, listing_id: Int, id: Int) -> Int {
   booking = @bookings.first_where(booking => booking.id == id) else return 404
   if not booking.stays.any(stay => stay.listing_id == listing_id) { return 404 }
   status = @cancel(id)

@@ -17,7 +17,7 @@ fn find_own_booking(edit tx: Tx, traveler: Member, id: Id<Bookings>) -> Booking 
 
   _ = error.found(
     tx.one<Int>(
-      "select booking_id from {access.cancellations_for(traveler)} where booking_id = {id}"
+      "select booking_id from {access.host_cancellations_for(traveler)} where booking_id = {id}"
     )
   )
   fail error.new(410, "A host canceled this booking.", code: "canceled_by_host")
@@ -37,12 +37,16 @@ fn with_stays(edit tx: Tx, traveler: Member, bookings: [Booking]) -> List<Bookin
 }
 
 // Deleting a booking deletes its stays, so both halves go together.
-fn cancel(traveler: Member, edit tx: Tx, id: Id<Bookings>) {
+fn traveler_cancel(traveler: Member, edit tx: Tx, id: Id<Bookings>) {
   booking = find_own_booking(edit tx, traveler, id)
   booking.check_not_begun(dates.today())
   tx.delete(access.own_bookings(traveler), booking)
 }
 
-fn list_cancellations(traveler: Member, edit tx: Tx, paging: Paging) -> Page<HostCancellation> {
-  tx.page<HostCancellation>(access.cancellations_for(traveler), "booking_id", paging.page())
+fn list_host_cancellations(
+  traveler: Member,
+  edit tx: Tx,
+  paging: Paging,
+) -> Page<HostCancellation> {
+  tx.page<HostCancellation>(access.host_cancellations_for(traveler), "booking_id", paging.page())
 }

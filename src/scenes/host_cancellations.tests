@@ -5,7 +5,7 @@ import ../main { with_server }
 import ./helpers/places { Listing, attic, cabin, lodge }
 import ./helpers/requests {
   add_attic_and_barn, add_booked_attic, add_listing, add_member, admin, book, book_attic_and_barn,
-  call_off, early_july, is_canceled_by_host, offered, search, set_nights, stay, with_key,
+  early_july, host_cancel, is_canceled_by_host, offered, search, set_nights, stay, with_key,
 }
 import ./helpers/stored { count_bookings_and_stays, count_host_cancellations, write_directly }
 
@@ -14,7 +14,7 @@ with main
 test "a stay that its host cancels leaves both lists, and its nights can be booked again" {
   with_server(() => {
     (ann, bo) = add_booked_attic()
-    expect call_off(ann, 1, 1).status() == 204
+    expect host_cancel(ann, 1, 1).status() == 204
     expect ann.get("/listings/1/stays").json_at("items") == "[]"
     expect bo.get("/bookings").json_at("items") == "[]"
 
@@ -25,7 +25,7 @@ test "a stay that its host cancels leaves both lists, and its nights can be book
     booked = book(cy, [stay(1, 1, 5)], 43_000)
     expect booked.status() == 201
 
-    expect call_off(ann, 1, 1).status() == 404 and cy.get("/bookings/2").body == booked.body
+    expect host_cancel(ann, 1, 1).status() == 404 and cy.get("/bookings/2").body == booked.body
   })
 }
 
@@ -33,14 +33,14 @@ test "only its traveler is told that a host canceled a booking, even after a res
   with_server(() => {
     (ann, bo) = add_booked_attic()
     (cy, missing) = (add_member("cy"), bo.get("/bookings/99"))
-    expect call_off(ann, 1, 1).status() == 204
+    expect host_cancel(ann, 1, 1).status() == 204
     if each(false, true) {
       kill()
       wait(day * 400)
       start([])
     }
 
-    expect call_off(ann, 1, 1).status() == 404 and call_off(bo, 1, 1).status() == 404
+    expect host_cancel(ann, 1, 1).status() == 404 and host_cancel(bo, 1, 1).status() == 404
     expect is_canceled_by_host(bo.delete("/bookings/1"))
     expect is_canceled_by_host(bo.get("/bookings/1"))
     expect bo.get("/bookings/99").status() == 404
@@ -60,7 +60,7 @@ test "a host who booked their own listing is answered by the route that they can
       expect book(ann, [stay(id, night, night + 1)], 13_000).int_at("id") == night
     }
 
-    expect call_off(ann, id, 1).status() == 204 and ann.delete("/bookings/2").status() == 204
+    expect host_cancel(ann, id, 1).status() == 204 and ann.delete("/bookings/2").status() == 204
     expect is_canceled_by_host(ann.get("/bookings/1")) and ann.get("/bookings/2").status() == 404
   })
 }
@@ -77,13 +77,13 @@ test "a booking that a host canceled doesn't count toward its traveler's 100" {
     ]) == "saved"
     expect book(bo, [stay(1, 10, 11)], 13_000).text_at("code") == "too_many_bookings"
 
-    expect call_off(ann, 1, 1).status() == 204
+    expect host_cancel(ann, 1, 1).status() == 204
     expect book(bo, [stay(1, 10, 11)], 13_000).status() == 201
     expect book(bo, [stay(1, 11, 12)], 13_000).text_at("code") == "too_many_bookings"
   })
 }
 
-test "a stay can only be called off by its listing's host, at that listing" {
+test "a stay can only be canceled by its listing's host, at that listing" {
   with_server(() => {
     (ann, bo) = add_booked_attic()
     (cy, before) = (add_member("cy"), bo.get("/bookings/1").body)
@@ -92,7 +92,7 @@ test "a stay can only be called off by its listing's host, at that listing" {
 
     // Nor are the others told that it has begun.
     move_clock(day * each(0, 123))
-    missing = call_off(ann, 1, 99)
+    missing = host_cancel(ann, 1, 99)
     for (client, id) in [
       (bo, 1),
       (admin(), 1),
@@ -101,11 +101,11 @@ test "a stay can only be called off by its listing's host, at that listing" {
       (cy, lodge_id),
       (ann, 99),
     ] {
-      reply = call_off(client, id, 1)
+      reply = host_cancel(client, id, 1)
       expect reply.status() == 404 and reply.body == missing.body
     }
 
-    expect call_off(anonymous(), 1, 1).status() == 401
+    expect host_cancel(anonymous(), 1, 1).status() == 401
     expect bo.get("/bookings/1").body == before and count_bookings_and_stays() == (2, 3)
     expect count_host_cancellations() == 0
   })
@@ -119,7 +119,7 @@ test "a host's cancellation frees the stay's cleaning days, and leaves other boo
     refused = book(cy, [stay(1, 6, 8)], 23_000)
     expect refused.status() == 409 and refused.text_at("code") == "cleaning"
 
-    expect call_off(ann, 1, 1).status() == 204
+    expect host_cancel(ann, 1, 1).status() == 204
     expect book(cy, [stay(1, 6, 8)], 23_000).status() == 201
     expect bo.get("/bookings").json_at("items") == "[{later.body}]"
   })
@@ -130,7 +130,7 @@ test "a host can cancel at an unlisted listing, and its closed nights stay close
     (ann, bo) = add_booked_attic()
     expect set_nights(ann, 1, 2, 2, `"is_closed": true`).status() == 204
     expect ann.patch("/listings/1", `{"is_listed": false}`).status() == 200
-    expect call_off(ann, 1, 1).status() == 204
+    expect host_cancel(ann, 1, 1).status() == 204
 
     expect ann.patch("/listings/1", `{"is_listed": true}`).status() == 200
     refused = book(bo, [stay(1, 1, 5)], 43_000)
@@ -145,10 +145,10 @@ test "a host can cancel through the check-in day in UTC, and no later" {
     before = bo.get("/bookings/1").body
     move_clock(day * 122 + 14h + 55m)  // to just before the end of July 1
     if each(true, false) {
-      expect call_off(ann, 1, 1).status() == 204
+      expect host_cancel(ann, 1, 1).status() == 204
     } else {
       move_clock(5m)
-      refused = call_off(ann, 1, 1)
+      refused = host_cancel(ann, 1, 1)
       expect refused.status() == 409 and refused.text_at("code") == "has_begun"
       expect bo.get("/bookings/1").body == before and count_host_cancellations() == 0
     }
@@ -160,7 +160,7 @@ test "either host of a split stay cancels both halves" {
     (ann, bo) = add_attic_and_barn()
     cy = add_member("cy")
     expect book_attic_and_barn(with_key(cy, 1)).status() == 201
-    reply = if each(true, false) { call_off(ann, 1, 1) } else { call_off(bo, 2, 1) }
+    reply = if each(true, false) { host_cancel(ann, 1, 1) } else { host_cancel(bo, 2, 1) }
     expect reply.status() == 204 and is_canceled_by_host(cy.get("/bookings/1"))
 
     retry = book_attic_and_barn(with_key(cy, 1))
@@ -176,7 +176,7 @@ test "once a split stay has begun, it's too late for its second host, as it is f
     cy = add_member("cy")
     booked = book_attic_and_barn(cy)
     move_clock(day * 31)  // to April 1, five days before the move to Barn
-    for reply in [call_off(ann, 1, 1), call_off(bo, 2, 1), cy.delete("/bookings/1")] {
+    for reply in [host_cancel(ann, 1, 1), host_cancel(bo, 2, 1), cy.delete("/bookings/1")] {
       expect reply.status() == 409 and reply.text_at("code") == "has_begun"
     }
 
@@ -188,7 +188,7 @@ test "a booking that its traveler canceled isn't found, by them or by its host" 
   with_server(() => {
     (ann, bo) = add_booked_attic()
     expect bo.delete("/bookings/1").status() == 204
-    expect call_off(ann, 1, 1).status() == 404
+    expect host_cancel(ann, 1, 1).status() == 404
     expect bo.get("/bookings/1").status() == 404 and bo.delete("/bookings/1").status() == 404
   })
 }
@@ -201,7 +201,7 @@ test "a booking that a host canceled is listed for its traveler alone, with its 
     expect book(cy, [stay(1, 1, 5)], 43_000).status() == 201
     expect cy.delete("/bookings/2").status() == 204
     expect bo.patch("/listings/2", `{"name": "Byre", "is_listed": false}`).status() == 200
-    expect call_off(bo, 2, 1).status() == 204
+    expect host_cancel(bo, 2, 1).status() == 204
     if each(false, true) {
       kill()
       start([])
@@ -228,12 +228,12 @@ test "a host who cancels while paging through their stays misses none" {
     expect first.int_at("items.size") == 2
     expect first.int_at("items.0.booking_id") == 2 and first.int_at("items.1.booking_id") == 3
 
-    expect call_off(ann, 1, 3).status() == 204
+    expect host_cancel(ann, 1, 3).status() == 204
     second = ann.get("/listings/1/stays?limit=2&after={first.text_at("next")}")
     expect second.int_at("items.size") == 1 and second.int_at("items.0.booking_id") == 1
     expect not second.body.contains(`"next"`)
 
-    expect call_off(ann, 1, 1).status() == 204
+    expect host_cancel(ann, 1, 1).status() == 204
     canceled = bo.get("/cancellations")
     expect canceled.int_at("items.size") == 2
     expect canceled.int_at("items.0.id") == 1 and canceled.int_at("items.1.id") == 3
@@ -247,7 +247,7 @@ test "a cancellation has its places in the trip's order, whatever their names" {
     later = add_listing(ann, Listing { ..attic, name: second })
     earlier = add_listing(ann, Listing { ..attic, name: first })
     expect book(ann, [stay(earlier, 1, 3), stay(later, 3, 5)], 46_000).status() == 201
-    expect call_off(ann, later, 1).status() == 204
+    expect host_cancel(ann, later, 1).status() == 204
     expect ann.get("/cancellations").json_at("items.0.places") == json.encode([first, second])
   })
 }

@@ -4,7 +4,7 @@ import server/two_worlds
 import ../main { with_server }
 import ./helpers/places { Listing, attic, cabin, lodge }
 import ./helpers/requests {
-  add_listing, add_member, admin, book, call_off, july, post_listing, search, set_nights, stay,
+  add_listing, add_member, admin, book, host_cancel, july, post_listing, search, set_nights, stay,
 }
 import ./helpers/stored { write_directly }
 
@@ -22,7 +22,7 @@ fn seen_by(client: TestClient) -> List<Text> {
       client.get("/listings/{id}/stays"),
       client.get("/bookings/{id}"),
       client.delete("/bookings/{id}"),
-      call_off(client, id, 2),  // Booking 1's host wouldn't be refused.
+      host_cancel(client, id, 2),  // Booking 1's host wouldn't be refused.
       client.patch("/listings/{id}", `{"min_nights": 0}`),
       set_nights(client, id, 2, 1, `"is_closed": true`),
       book(client, [stay(id, 2, 4)], 1),

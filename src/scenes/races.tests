@@ -4,8 +4,8 @@ import server/scenarios { Reply, TestClient }
 import ../main { with_server }
 import ./helpers/places { Listing, attic, barn, barn_place, cabin, lodge }
 import ./helpers/requests {
-  add_attic_and_barn, add_listing, add_member, around_attic, book, book_attic_and_barn, call_off,
-  early_july, is_canceled_by_host, post_listing, set_nights, stay, with_key,
+  add_attic_and_barn, add_listing, add_member, around_attic, book, book_attic_and_barn, early_july,
+  host_cancel, is_canceled_by_host, post_listing, set_nights, stay, with_key,
 }
 import ./helpers/stored {
   copy_listing, count_bookings_and_stays, count_host_cancellations, write_directly,
@@ -122,7 +122,7 @@ test "whatever fails, a host cancels both halves and the traveler is told, or no
     (ann, _) = add_attic_and_barn()
     cy = add_member("cy")
     booked = book_attic_and_barn(cy)
-    first_try = simulate(() => call_off(with_key(ann, 1), 1, 1))
+    first_try = simulate(() => host_cancel(with_key(ann, 1), 1, 1))
     seen = cy.get("/bookings/1")
     if is_canceled_by_host(seen) {
       expect count_bookings_and_stays() == (0, 0)
@@ -131,7 +131,7 @@ test "whatever fails, a host cancels both halves and the traveler is told, or no
       expect seen.body == booked.body and count_host_cancellations() == 0
     }
 
-    expect call_off(with_key(ann, 1), 1, 1).status() == 204
+    expect host_cancel(with_key(ann, 1), 1, 1).status() == 204
     expect is_canceled_by_host(cy.get("/bookings/1")) and count_bookings_and_stays() == (0, 0)
   })
 }
@@ -144,8 +144,8 @@ test "of two who cancel a split stay at once, one succeeds, and the traveler is 
     expect book_attic_and_barn(cy).status() == 201
     traveler_at: Int? = each(none, some(0), some(1))
     (first, second) = race(
-      () => if traveler_at == 0 { cy.delete("/bookings/1") } else { call_off(ann, 1, 1) },
-      () => if traveler_at == 1 { cy.delete("/bookings/1") } else { call_off(bo, 2, 1) },
+      () => if traveler_at == 0 { cy.delete("/bookings/1") } else { host_cancel(ann, 1, 1) },
+      () => if traveler_at == 1 { cy.delete("/bookings/1") } else { host_cancel(bo, 2, 1) },
     )
 
     statuses = [first.status(), second.status()]
@@ -166,7 +166,7 @@ test "a traveler who looks while a host cancels sees the whole booking, or why i
     (ann, _) = add_attic_and_barn()
     cy = add_member("cy")
     booked = book_attic_and_barn(cy)
-    (seen, canceled) = race_both_ways(() => cy.get("/bookings/1"), () => call_off(ann, 1, 1))
+    (seen, canceled) = race_both_ways(() => cy.get("/bookings/1"), () => host_cancel(ann, 1, 1))
     expect canceled.status() == 204
     expect seen.body == booked.body or is_canceled_by_host(seen)
   })

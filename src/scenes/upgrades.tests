@@ -3,7 +3,7 @@ import sql
 import server/scenarios { TestClient, kill, start }
 import server/test_db
 import ../main { with_upgraded_server }
-import ./helpers/requests { call_off, expected_booking, is_canceled_by_host, with_token }
+import ./helpers/requests { expected_booking, host_cancel, is_canceled_by_host, with_token }
 import ./helpers/stored { count_bookings_and_stays, database_accepts, write_directly }
 
 with main
@@ -81,7 +81,7 @@ test "a stay that an older build saves gets its place, before the upgrade or aft
 
 test "a host can cancel a booking that an older build saved" {
   with_upgraded_server(:stays_have_no_places, rows_before_places, () => {
-    expect call_off(old_member(2), 1, 1).status() == 204
+    expect host_cancel(old_member(2), 1, 1).status() == 204
     expect is_canceled_by_host(old_member(4).get("/bookings/1"))
   })
 }

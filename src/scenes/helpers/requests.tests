@@ -118,7 +118,7 @@ pub fn add_booked_attic() -> (TestClient, TestClient) {
   (ann, bo)
 }
 
-pub fn call_off(host: TestClient, listing_id: Int, booking_id: Int) -> Reply {
+pub fn host_cancel(host: TestClient, listing_id: Int, booking_id: Int) -> Reply {
   host.delete("/listings/{listing_id}/stays/{booking_id}")
 }
 

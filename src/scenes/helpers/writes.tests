@@ -1,7 +1,7 @@
 // A request to each route that writes, for the scenes that have to hold for all of them.
 import server/scenarios { Reply, TestClient }
 import ./places { barn }
-import ./requests { book, call_off, post_listing, set_nights, stay }
+import ./requests { book, host_cancel, post_listing, set_nights, stay }
 
 pub table Write   | needs_staff: Bool {
   add_account     | true
@@ -10,8 +10,8 @@ pub table Write   | needs_staff: Bool {
   change_listing  | false
   change_calendar | false
   book            | false
-  cancel          | false
-  call_off        | false
+  traveler_cancel | false
+  host_cancel     | false
 }
 
 pub const new_staff: Str = `{"name": "eve", "role": "staff"}`
@@ -26,7 +26,7 @@ pub fn Write.send(self, client: TestClient, night: Int, booking: fn() -> Int) ->
     :change_listing => client.patch("/listings/1", `{"name": "Loft"}`)
     :change_calendar => set_nights(client, 1, night, night, `"is_closed": true`)
     :book => book(client, [stay(1, night, night + 1)], 13_000)
-    :cancel => client.delete("/bookings/{booking()}")
-    :call_off => call_off(client, 1, booking())
+    :traveler_cancel => client.delete("/bookings/{booking()}")
+    :host_cancel => host_cancel(client, 1, booking())
   }
 }
