@@ -5,9 +5,9 @@ limits src/main.stet
   may listen on ($HOST or 127.0.0.1):($PORT or 8080)
   may connect to $DATABASE_URL
 
-  // One file says which rows a statement can reach. Plain SQL can reach any (stet doc POSTGRES).
+  // One module says which rows a statement can reach. Plain SQL can reach any (stet doc POSTGRES).
   only src/access may use server/tables
   nobody may use db.unchecked
 
-  // These callers may have lost their token since sign-in. Handlers take those of src/access.stet.
+  // These callers may have lost their token since sign-in. Handlers take those of src/access.
   nobody may use http.SignedIn.admit, http.Staff.admit

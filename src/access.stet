@@ -1,5 +1,8 @@
-// Who is calling, and which rows they may reach. A statement takes each table from one of these
-// functions, and the library adds the owner's condition, so a handler can't forget it.
+// Which rows a caller may reach. A statement takes each table from one of these functions, and the
+// library adds the owner's condition, so a handler can't forget it.
+//
+// Signing in and locking need more of the tables than any handler may have. So those files, in
+// access/, are parts of this module, and what they use stays private to it.
 
 import error
 import json { Json }
@@ -14,113 +17,14 @@ import server/row_ids
 import server/tables
 import server/verbs
 
-// ## Callers
-// Any member may both host and travel. Staff also manage the accounts.
+part access/listing_locks, access/sign_in, access/token_locks
 
-// In order of rank, since the library knows a role by its number.
-pub type Role = member | staff
-pub Role is Json
-pub Role is Row
-
-// The first migration adds this account, which is staff.
-pub const admin_id = 1
-
-// The admin's token is a setting. Every other is stored, as its hash.
-pub type Token { pub readonly account_id: Int, stored_hash: [u8; 32]? }
-
-// The library keeps a member's rows, stored replies and limits under this name.
-pub fn Token.owner_id(self) -> Text { "{@account_id}" }
-
-data TokenOwner is Row { id: Int, role: Role }
-
-pub fn sign_in(request: http.SignInRequest, admin_token: keys.Key) -> auth.SignIn<Token> {
-  proof = auth.verify_key("ADMIN_TOKEN", request.bearer(), admin_token) catch e {
-    return auth.key_unavailable(e)
-  }
-
-  if proof is not none {
-    admin = Token { account_id: admin_id, stored_hash: none }
-    return auth.by_proof_lookup_with_id(proof, _ => :found(admin, Int(Role.staff)), Token.owner_id)
-  }
-
-  auth.by_hash_with_id(request.bearer(), hash => find_token(request, hash), Token.owner_id)
-}
-
-fn find_token(request: http.SignInRequest, hash: [u8; 32]) -> auth.LookupResult<Token> {
-  owner = Accounts.whole().find_by_token<TokenOwner>("token_hash", hash) else return :unknown
-
-  // The library then asks again once the body has come. Otherwise it would answer 503, and not 401,
-  // if the token was ended while a body took over 3 seconds.
-  if request.with_body() is none { return :down }
-  :found(Token { account_id: owner.id, stored_hash: hash }, Int(owner.role))
-}
-
-// A token can be ended just after `sign_in` has found it. So a handler takes a Member or Staff,
-// which looks for the token again in the handler's own transaction. A query then sees the database
-// as it was while they had their token, and a change holds the token until it's saved or undone.
-pub check Member { pub readonly id: Int, by: SignedIn<Token> }
-
-pub Member is verbs.Caller<Token> {
-  checks = ["token"]
-
-  fn admit(take by: SignedIn<Token>, _given: (), edit tx: Tx) -> Member {
-    if check_token(edit tx, by).may_write { hold_token(edit tx, by) }
-    Member { id: by.id.account_id, by }
-  }
-}
-
-// Staff can only reach rows through `lock_accounts`, and that's what holds their token.
-pub check Staff { by: http.Staff<Token> }
-
-pub Staff is verbs.Caller<Token> {
-  checks = ["token"]
-
-  fn admit(take by: http.Staff<Token>, _given: (), edit tx: Tx) -> Staff {
-    _ = check_token(edit tx, http.caller_of_staff(by))
-    Staff { by }
-  }
-}
-
-// A transaction that can't write can't lock a row either.
-data TxMode is Row { may_write: Bool }
-
-fn check_token(edit tx: Tx, by: SignedIn<Token>) -> TxMode {
-  tx.one<TxMode>("""
-    select current_setting('transaction_read_only') = 'off' as may_write from {token_account(by)}
-    """)
-    else fail token_ended()
-}
-
-// If the token was ended after this transaction began, the lock is a conflict, so it begins again.
-fn hold_token(edit tx: Tx, by: SignedIn<Token>) {
-  _ = tx.one<Int>("select id from {token_account(by)} for share") else fail token_ended()
-}
-
-// The caller's account, for as long as it has the token that they signed in with. The admin's
-// never has a stored one.
-fn token_account(by: SignedIn<Token>) -> sql.Writable<Accounts> {
-  Accounts.writable(by.owner()).where("token_hash is not distinct from {by.id.stored_hash}")
-}
-
-// These are the library's words for a token that it doesn't know.
-fn token_ended() -> error.Error { error.new(401, "sign in to do this") }
-
-// ## Tables
-
+// Staff reach this table through `lock_accounts`.
 pub type Accounts {}
 
 Accounts is tables.OfMember {
   name = "account"
   member_column = "id"
-}
-
-// Waits for the writes that hold a token, and makes later ones wait. A lock on one row wouldn't do,
-// since Postgres lets those who share it pass a waiter, so a busy thief could hold it for good. The
-// table is locked before the caller's own token, so that staff can't wait for each other.
-pub fn lock_accounts(edit tx: Tx, staff: Staff) -> sql.Writable<Accounts, sql.Everyone> {
-  tx.execute("lock table account in exclusive mode")
-  hold_token(edit tx, http.caller_of_staff(staff.by))
-  Accounts.whole().for_staff(staff.by)
 }
 
 // A listing is its host's to change, and anyone's to find.
@@ -141,15 +45,6 @@ pub fn own_listings(host: Member) -> sql.Writable<Listings, sql.Everyone> {
 }
 
 pub fn listed() -> sql.Rows<Listings> { Listings.rows().where("is_listed").read_only() }
-
-// Keeps these listings as they are until the commit, since a host's change has to wait. If one was
-// saved after this transaction began, the lock is a conflict, so it begins again. The lock isn't
-// shared, or a stream of bookings could keep the host waiting for good. Listings are taken in one
-// order, so that two split stays can't wait for each other.
-pub fn lock_listed(edit tx: Tx, ids: [Int]) {
-  listings = Listings.rows().where("is_listed and id = any({ids})")
-  _ = tx.all<Int>("select id from {listings} order by id for no key update")
-}
 
 // An unlisted listing is seen only by its host.
 pub fn visible_listings(caller: Member) -> sql.Rows<Listings> {

@@ -86,7 +86,7 @@ data NightRow is Row { listing_id: Int, night: Date, special: SpecialTerms }
 
 // Stays that are already booked keep their dates and prices.
 fn change_calendar(host: Member, edit tx: Tx, id: Int, change: CalendarChange) {
-  touch_listing(edit tx, host, id)
+  access.touch_listing(edit tx, host, id)
   span = dates.nights_through(change.first_night, change.last_night)
   special_nights = access.own_special_nights(host, id)
   removed = tx.execute_all<NightRow>("""
@@ -105,12 +105,4 @@ fn change_calendar(host: Member, edit tx: Tx, id: Int, change: CalendarChange) {
   }
 
   _ = tx.insert_all(special_nights, rows)
-}
-
-// A booking locks its listing's row and not the nights, so this writes to that row. Locking it
-// wouldn't do, since a booking that had waited would go on with the nights as they were before.
-fn touch_listing(edit tx: Tx, host: Member, id: Int) {
-  _ = error.found(tx.execute_one<Int>("""
-    update {access.own_listings(host)} set is_listed = is_listed where id = {id} returning id
-    """))
 }

@@ -91,6 +91,8 @@ fn change_listing(
   before = error.found(tx.find<ListingRow>(listings, id))
   details = patch.applied_to(before.details)
   after = ListingRow { id, position: geo.position(details.latitude, details.longitude), details }
+
+  // Writing the row is also what makes this take turns with bookings (access/listing_locks.stet).
   tx.save(listings, before, after)
   after.view()
 }

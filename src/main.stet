@@ -56,7 +56,7 @@ fn main() {
   http_config.validate(host)
 
   // Transactions behave as if they ran one at a time, across all copies of the server. That needn't
-  // be the order of their answers, so access.stet also locks tokens and listings.
+  // be the order of their answers, so access/ also locks tokens and listings.
   var opened = db.open_from_settings(db.all_serializable())
   opened.migrate<database.Migrations>()
 
