@@ -34,8 +34,9 @@ pub fn sign_in(request: http.SignInRequest, admin_token: keys.Key) -> auth.SignI
 fn find_token(request: http.SignInRequest, hash: [u8; 32]) -> auth.LookupResult<Token> {
   owner = Accounts.whole().find_by_token<TokenOwner>("token_hash", hash) else return :unknown
 
-  // The library then asks again once the body has come. Otherwise it would answer 503, and not 401,
-  // if the token was ended while a body took over 3 seconds.
+  // `:down` means "I can't say yet". Before the body has come, that's no error: the library reads
+  // the body, and calls `sign_in` again. If this answered at once, a token that was ended while a
+  // body took over 3 seconds would get 503, and not 401.
   if request.with_body() is none { return :down }
   :found(Token { account_id: owner.id, stored_hash: hash }, Int(owner.role))
 }

@@ -9,7 +9,7 @@ pub Member is verbs.Caller<Token> {
   checks = ["token"]
 
   fn admit(take by: SignedIn<Token>, _given: (), edit tx: Tx) -> Member {
-    if check_token(edit tx, by).may_write { hold_token(edit tx, by) }
+    check_token_and_hold_if_writing(edit tx, by)
     Member { id: by.id.account_id, by }
   }
 }
@@ -21,7 +21,7 @@ pub Staff is verbs.Caller<Token> {
   checks = ["token"]
 
   fn admit(take by: http.Staff<Token>, _given: (), edit tx: Tx) -> Staff {
-    _ = check_token(edit tx, http.caller_of_staff(by))
+    check_token(edit tx, http.caller_of_staff(by))
     Staff { by }
   }
 }
@@ -35,14 +35,18 @@ pub fn lock_accounts(edit tx: Tx, staff: Staff) -> sql.Writable<Accounts, sql.Ev
   Accounts.whole().for_staff(staff.by)
 }
 
-// A transaction that can't write can't lock a row either.
-data TxMode is Row { may_write: Bool }
+fn check_token(edit tx: Tx, by: SignedIn<Token>) {
+  _ = tx.one<Int>("select id from {token_account(by)}") else fail token_ended()
+}
 
-fn check_token(edit tx: Tx, by: SignedIn<Token>) -> TxMode {
-  tx.one<TxMode>("""
-    select current_setting('transaction_read_only') = 'off' as may_write from {token_account(by)}
+// A transaction that can't write can't lock a row either. One statement both checks the token and
+// asks which kind this is, so that a query needs no other.
+fn check_token_and_hold_if_writing(edit tx: Tx, by: SignedIn<Token>) {
+  may_write = tx.one<Bool>("""
+    select current_setting('transaction_read_only') = 'off' from {token_account(by)}
     """)
     else fail token_ended()
+  if may_write { hold_token(edit tx, by) }
 }
 
 // If the token was ended after this transaction began, the lock is a conflict, so it begins again.
