@@ -14,7 +14,7 @@ import ./access { Member }
 import ./dates
 import ./inventory
 import ./rules/calendar { Day }
-import ./rules/geo { Latitude, Longitude, Position, RadiusKm }
+import ./rules/geo { Area, Latitude, Longitude, Position, RadiusKm }
 import ./rules/offers { Offer, OfferCount, MoveKm, Request, ShiftDays }
 import ./rules/quotes { Leg, Party, Place }
 import ./rules/search
@@ -38,6 +38,7 @@ const max_searches_per_member = 2
 // that it's refused as busy and doesn't end in a server error.
 const time_to_refuse = 500ms
 
+// A query string is flat, so the rest of the search takes this apart by `area` and `request`.
 data Search is http.Query {
   latitude: Latitude,
   longitude: Longitude,
@@ -51,6 +52,10 @@ data Search is http.Query {
   latest_check_out: Date?,
   max_move_km: MoveKm = 5,
   limit: OfferCount = 20,
+}
+
+fn Search.area(self) -> Area {
+  Area { latitude: @latitude, longitude: @longitude, radius_km: @radius_km }
 }
 
 // The request has the party, the dates and the limits that the traveler sent.
@@ -161,7 +166,7 @@ fn search_stays(_: Member, call: http.Request, query: Search) -> Results {
     15s,
     max_per_tenant: max_searches_per_member,
     () => tasks.limit_waits(tasks.deadline_left() - time_to_refuse, () => {
-      find_offers(call, query, request) catch e {
+      find_offers(call, query.area(), request) catch e {
         if tasks.is_canceled() { fail busy() }
         fail e
       }
@@ -173,7 +178,7 @@ fn busy() -> error.Error {
   error.new(429, "Too many searches are waiting.", code: "busy")
 }
 
-fn find_offers(call: http.Request, query: Search, request: Request) -> Results {
+fn find_offers(call: http.Request, area: Area, request: Request) -> Results {
   // The reply shows each offer that was found, in order, and nothing else.
   claim if succeeds {
     any search.best_offers(searched, asked) returned best {
@@ -184,7 +189,7 @@ fn find_offers(call: http.Request, query: Search, request: Request) -> Results {
   }
 
   // The database's connection is given back before the search, which can take a while.
-  places = db.snapshot(tx => load_candidates(edit tx, query, request))
+  places = db.snapshot(tx => load_candidates(edit tx, area, request))
   found = call.compute(() => {
     if search.is_too_broad(places, request) {
       fail error.new(
@@ -200,9 +205,9 @@ fn find_offers(call: http.Request, query: Search, request: Request) -> Results {
   Results { offers: found.map(offer => offer_view(offer, places)) }
 }
 
-fn load_candidates(edit tx: db.Tx, query: Search, request: Request) -> List<Place> {
-  Position { x, y, z } = geo.position(query.latitude, query.longitude)
-  radius = query.radius_km * 1000
+fn load_candidates(edit tx: db.Tx, area: Area, request: Request) -> List<Place> {
+  Position { x, y, z } = area.center()
+  radius = area.radius_meters()
 
   // The ranges let the index find a box around the area.
   candidates = access.listed().where("""

@@ -56,10 +56,12 @@ pub type RadiusKm = Int where 1 <= it <= 100
 
 pub data Area { latitude: Latitude, longitude: Longitude, radius_km: RadiusKm }
 
+pub fn Area.center(self) -> Position { position(@latitude, @longitude) }
+
+pub fn Area.radius_meters(self) -> Int { @radius_km * 1000 }
+
 // A search asks the database the same question.
-pub fn Area.has(self, place: Position) -> Bool {
-  position(@latitude, @longitude).is_within(place, @radius_km * 1000)
-}
+pub fn Area.has(self, place: Position) -> Bool { @center().is_within(place, @radius_meters()) }
 
 test "a hundredth of a degree is 1,112 m, even across the date line or a pole" {
   expect 1110 <= position(43.0, 5.0).meters_to(position(43.01, 5.0)) <= 1114
