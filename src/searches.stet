@@ -25,9 +25,6 @@ pub fn add_routes(edit router: http.Router<access.Token>) {
   router.with(http.Options { cpu: 25s }, group => group.read("GET /search", search_stays))
 }
 
-// A larger search is refused, since leaving some listings out could hide the best offer.
-const max_listings_searched = 10_000
-
 // This bounds the memory that searches take, and leaves connections free for bookings.
 const max_searches_at_once = 6
 
@@ -191,14 +188,7 @@ fn find_offers(call: http.Request, area: Area, request: Request) -> Results {
   // The database's connection is given back before the search, which can take a while.
   places = db.snapshot(tx => load_candidates(edit tx, area, request))
   found = call.compute(() => {
-    if search.is_too_broad(places, request) {
-      fail error.new(
-        422,
-        "Too many listings match to try splits on all of these dates, so narrow the search.",
-        code: "too_broad",
-      )
-    }
-
+    check_split_work(places, request)
     search.best_offers(places, request)
   })
 
@@ -218,16 +208,32 @@ fn load_candidates(edit tx: db.Tx, area: Area, request: Request) -> List<Place> 
     and max_guests >= {request.party.guests} and amenities @> {request.party.amenities}::text[]
     """)
 
-  if row.required(tx.one<Int>("select count(*) from {candidates}")) > max_listings_searched {
-    fail error.new(
-      422,
-      "Over {max_listings_searched} listings match, so narrow the search.",
-      code: "too_broad",
-    )
-  }
-
+  check_listing_count(row.required(tx.one<Int>("select count(*) from {candidates}")))
   inventory.load(edit tx, candidates, request.window())
 }
+
+// ## Searches that are too broad
+// These are refused, since leaving some listings or dates out could hide the best offer.
+
+const max_listings_searched = 10_000
+
+fn check_listing_count(matching: Int) {
+  if matching > max_listings_searched {
+    fail too_broad("Over {max_listings_searched} listings match, so narrow the search.")
+  }
+}
+
+fn check_split_work(places: [Place], request: Request) {
+  if search.has_too_much_split_work(places, request) {
+    fail too_broad(
+      "Too many listings match to try splits on all of these dates, so narrow the search."
+    )
+  }
+}
+
+fn too_broad(reason: error.Sentence) -> error.Error { error.new(422, reason, code: "too_broad") }
+
+// ## Showing offers
 
 spec fn StayView.shows(self, leg: Leg, places: [Place]) -> Bool {
   @listing_id == leg.listing_id

@@ -11,7 +11,7 @@ import ./units
 const max_split_work = 10_000_000_000
 
 // Returns whether the search needs splits, and finding them could take too long.
-pub fn is_too_broad(places: [Place], request: Request) -> Bool {
+pub fn has_too_much_split_work(places: [Place], request: Request) -> Bool {
   require request.stay.nights() <= units.max_stay_nights
   claim if result {
     places.size > 2000 and not any place in places { request.fits(place) }

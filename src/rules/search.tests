@@ -210,22 +210,23 @@ test "a search is too broad from one listing more than its nights and its dates 
   ] {
     request = Request { ..ten_nights, stay: span(10, 10 + nights), max_shift_days }
     places = full_town(most + 1)
-    expect is_too_broad(places, request) and not is_too_broad(places[1..], request)
+    expect has_too_much_split_work(places, request)
+      and not has_too_much_split_work(places[1..], request)
   }
 }
 
 test "fewer dates or an exact offer keep a search from being too broad" {
   var places = full_town(10_000)
   request = Request { ..ten_nights, max_shift_days: 7 }
-  expect is_too_broad(places, Request { ..request, earliest_check_in: 7 })
-  expect not is_too_broad(places, Request { ..request, earliest_check_in: 8 })
-  expect not is_too_broad(places, Request { ..request, latest_check_out: 22 })
-  expect not is_too_broad(places, Request { ..request, today: 8 })
+  expect has_too_much_split_work(places, Request { ..request, earliest_check_in: 7 })
+  expect not has_too_much_split_work(places, Request { ..request, earliest_check_in: 8 })
+  expect not has_too_much_split_work(places, Request { ..request, latest_check_out: 22 })
+  expect not has_too_much_split_work(places, Request { ..request, today: 8 })
 
   places[9999] = Place { ..open_place(9999), max_guests: 1 }
-  expect is_too_broad(places, request)
+  expect has_too_much_split_work(places, request)
   places[9999].max_guests = 2
-  expect not is_too_broad(places, request)
+  expect not has_too_much_split_work(places, request)
 }
 
 // Half of these lack the last night and half the first, so any day would do for a move.
