@@ -7,7 +7,6 @@ import sql { Row }
 import time { Date }
 import server/db { Db, Page, Tx }
 import server/http { Created }
-import server/owned
 import server/row
 import server/row_ids { Id }
 import server/verbs { Verbs }
@@ -15,6 +14,7 @@ import ./access { Bookings, Member }
 import ./dates
 import ./inventory
 import ./orders { Order, Visit }
+import ./pages { Paging }
 import ./rules/calendar { Day, Span }
 import ./rules/quotes { Leg, Place, Quote }
 import ./rules/units { Amenities }
@@ -77,5 +77,3 @@ data HostCancellation is Json {
 }
 
 HostCancellation is Row { id as "booking_id" }
-
-type Paging = owned.Wanted<100>

@@ -1,14 +1,13 @@
 // Hosts set prices and rules for particular nights, and anyone may look at the result.
 import error
 import json { Json }
-import sql { Row }
 import time { Date }
 import server/db { Tx }
 import server/http
 import server/verbs { Verbs }
 import ./access { Member }
 import ./dates
-import ./inventory
+import ./inventory { NightRow }
 import ./rules/calendar { Day, SpecialTerms }
 import ./rules/units { NightCount, NightlyCents, Weekdays }
 
@@ -81,8 +80,6 @@ fn CalendarChange.applied_to(self, before: SpecialTerms, day: Day) -> SpecialTer
 
   after
 }
-
-data NightRow is Row { listing_id: Int, night: Date, special: SpecialTerms }
 
 // Stays that are already booked keep their dates and prices.
 fn change_calendar(host: Member, edit tx: Tx, id: Int, change: CalendarChange) {

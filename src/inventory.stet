@@ -21,7 +21,7 @@ data ListingRow is Row {
   cleaning_days: CleaningDays,
 }
 
-data NightRow is Row { listing_id: Int, night: Date, special: SpecialTerms }
+pub data NightRow is Row { listing_id: Int, night: Date, special: SpecialTerms }
 
 // A search can cover a million special nights, which take far more memory as rows than as
 // calendars.

@@ -5,14 +5,14 @@ import json { Json }
 import sql { Row }
 import server/db { Page, Tx }
 import server/http { Created }
-import server/owned
 import server/row
 import server/row_ids { Id }
 import server/verbs { Verbs }
 import ./access { Listings, Member }
+import ./pages { Paging }
 import ./rules/geo { Latitude, Longitude, Position }
 import ./rules/units {
-  Amenities, CleaningDays, FeeCents, GuestCount, NightCount, NightlyCents, Weekday, Weekdays,
+  Amenities, CleaningDays, FeeCents, GuestCount, Name, NightCount, NightlyCents, Weekday, Weekdays,
 }
 
 pub fn add_routes(edit router: http.Router<access.Token>) {
@@ -23,8 +23,6 @@ pub fn add_routes(edit router: http.Router<access.Token>) {
 }
 
 const max_listings_per_host = 1000
-
-type Name = Text where 1 <= it.char_count() <= 100
 
 // All that a host may set.
 data Details is Json, Row {
@@ -71,7 +69,7 @@ fn add_listing(host: Member, edit tx: Tx, new: Details) -> Created<ListingView> 
   Created(ListingView { id, details: format.Flat(new) })
 }
 
-fn list_own_listings(host: Member, edit tx: Tx, paging: owned.Wanted<100>) -> Page<ListingView> {
+fn list_own_listings(host: Member, edit tx: Tx, paging: Paging) -> Page<ListingView> {
   page = tx.page<ListingRow>(access.own_listings(host), "id", paging.page())
   Page { items: page.items.map(listing => listing.view()), next: page.next }
 }

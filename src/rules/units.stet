@@ -15,6 +15,9 @@ pub type NightCount = Int where 1 <= it <= max_stay_nights
 pub type CleaningDays = Int where 0 <= it <= max_cleaning_days
 pub type GuestCount = Int where 1 <= it <= 100
 
+// The name of an account or a listing.
+pub type Name = Text where 1 <= it.char_count() <= 100
+
 // Amenities are compared by spelling, so "WiFi" is refused where it would silently miss "wifi".
 pub type Amenity = Text where is_amenity(it), "must be 1 to 40 of a-z, 0-9 and _"
 pub type Amenities = List<Amenity> where it.size <= 100
