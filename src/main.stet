@@ -14,8 +14,8 @@ import ./accounts
 import ./bookings
 import ./calendars
 import ./database
+import ./key_limit
 import ./listings
-import ./retries
 import ./searches
 
 // A new route can't get round the claims on `book`, unless it's added here.
@@ -71,7 +71,7 @@ fn main() {
         request => access.sign_in(request, admin_token),
         http.json_errors,
         add_routes,
-        order: retries.KeyLimit { per_day: keys_per_day },
+        order: key_limit.KeyLimit { per_day: keys_per_day },
       )
     }
   })

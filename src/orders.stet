@@ -42,7 +42,8 @@ pub spec fn Visit.is_in(self, given: Area?) -> Bool {
   geo.squared_distance(center, @place.position) <= meters * meters
 }
 
-// Rules 1 to 4 and 16 of NOTES.md, and the limit on a trip's length.
+// Each place is in any area that was given, suits the party and takes its stay. Two stays join up,
+// at different places that are near each other, and aren't too long in all. The total is right.
 pub spec fn Order.keeps_rules(self, visits: [Visit]) -> Bool {
   party = Party { guests: @guests, amenities: @amenities }
   visits.all(visit => visit.is_in(@area)) and match visits {
