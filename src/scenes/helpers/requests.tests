@@ -1,4 +1,4 @@
-// The clients, places and requests that the scenes share.
+// The clients and requests that the scenes share.
 import json
 import server/scenarios { Reply, TestClient, as_user }
 import /src/main { admin_token }
