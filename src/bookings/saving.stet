@@ -60,9 +60,9 @@ fn save(edit tx: Tx, traveler: Member, guests: Int, quote: Quote, visits: [Visit
     total_cents: quote.total_cents,
   })
 
-  // Among copies of this build, `access.lock_listed` makes the order irrelevant. It's for an
-  // upgrade: a build from before that lock inserts in this order, and would deadlock with any
-  // other.
+  // `access.lock_listed` already keeps two bookings from waiting for each other. This sort is only
+  // needed while a build from before that lock may be serving. That one inserts in this order, so
+  // inserting in another could deadlock with it.
   legs = quote.legs().sorted_by(leg => leg.listing_id)
   var stays = List<Stay>()
   for at, leg in legs {
